@@ -1,0 +1,45 @@
+// Who is calling, and which rows they may reach. A statement takes each table from one of these
+// functions, and a table can only be written with a `Developer`.
+
+import keys
+import sql { Row }
+import server/auth
+import server/http { Staff }
+import server/tables
+import ./core/names { Plan }
+
+// In order of rank, since the library knows a role by its number.
+pub type Role = app | developer
+
+pub type Developer = Staff<Text>
+
+pub data Tokens { app: keys.Key, admin: keys.Key }
+
+// The app's token is tried first, so it stays read-only even if both settings have the same value.
+pub fn sign_in(request: http.SignInRequest, tokens: Tokens) -> auth.SignIn<Text> {
+  app = auth.verify_key("APP_TOKEN", request.bearer(), tokens.app) catch e {
+    return auth.key_unavailable(e)
+  }
+
+  if app is not none { return auth.by_proof(app, Int(Role.app)) }
+
+  admin = auth.verify_key("ADMIN_TOKEN", request.bearer(), tokens.admin) catch e {
+    return auth.key_unavailable(e)
+  }
+
+  auth.by_proof(admin, Int(Role.developer))
+}
+
+pub type Plans {}
+pub data PlanRow is Row { name: Plan }
+
+Plans is tables.Unowned {
+  name = "plan"
+  Public = PlanRow
+}
+
+pub fn plans() -> sql.Rows<PlanRow> { Plans.readable() }
+
+pub fn writable_plans(developer: Developer) -> sql.Writable<Plans, sql.Everyone> {
+  Plans.whole().for_staff(developer)
+}

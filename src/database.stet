@@ -1,0 +1,14 @@
+// The tables. Every statement in the program is checked against them.
+import server/db
+
+pub type Migrations {}
+
+// At startup the server runs any of these that it hasn't run before. To change a table, add a step
+// at the end, and never edit one that has run. Names sort by their bytes, whatever the locale.
+pub Migrations is db.Schema {
+  steps = [
+    // Another app has another id, so neither starts on the other's database.
+    db.app_id("c93497524e8f1b77"),
+    db.step("create_plan", `create table plan (name text collate "C" primary key)`),
+  ]
+}
