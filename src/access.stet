@@ -6,7 +6,7 @@ import sql { Row }
 import server/auth
 import server/http { Staff }
 import server/tables
-import ./core/names { Plan }
+import ./core/names { Group, Plan }
 
 // In order of rank, since the library knows a role by its number.
 pub type Role = app | developer
@@ -42,4 +42,18 @@ pub fn plans() -> sql.Rows<PlanRow> { Plans.readable() }
 
 pub fn writable_plans(developer: Developer) -> sql.Writable<Plans, sql.Everyone> {
   Plans.whole().for_staff(developer)
+}
+
+pub type Groups {}
+pub data GroupRow is Row { number: Group }
+
+Groups is tables.Unowned {
+  name = "user_group"
+  Public = GroupRow
+}
+
+pub fn groups() -> sql.Rows<GroupRow> { Groups.readable() }
+
+pub fn writable_groups(developer: Developer) -> sql.Writable<Groups, sql.Everyone> {
+  Groups.whole().for_staff(developer)
 }

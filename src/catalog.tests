@@ -12,6 +12,16 @@ test "a new list of plans replaces the last one" {
     second = developer().put("/plans", `{"plans":["team","pro"]}`)
     expect second.body == `{"plans":["pro","team"]}`
     expect developer().put("/plans", `{"plans":["no spaces"]}`).status() == 400
+    expect developer().get("/plans").body == second.body
+  })
+}
+
+test "a new list of groups replaces the last one" {
+  with_server(() => {
+    expect developer().put("/groups", `{"groups":[10,2,0]}`).body == `{"groups":[0,2,10]}`
+    expect developer().put("/groups", `{"groups":[3,2]}`).status() == 200
+    expect developer().put("/groups", `{"groups":[-1]}`).status() == 400
+    expect developer().get("/groups").body == `{"groups":[2,3]}`
   })
 }
 

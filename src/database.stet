@@ -10,5 +10,6 @@ pub Migrations is db.Schema {
     // Another app has another id, so neither starts on the other's database.
     db.app_id("c93497524e8f1b77"),
     db.step("create_plan", `create table plan (name text collate "C" primary key)`),
+    db.step("create_user_group", "create table user_group (number bigint primary key)"),
   ]
 }

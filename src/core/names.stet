@@ -13,5 +13,7 @@ fn is_name(text: Str) -> Bool {
 pub type Plan = Text
   where is_name(it), "must be 1 to 100 letters, digits, - _ or ., starting with a letter or a digit"
 
+pub type Group = Int where it >= 0
+
 expect ["pro", "Team-2027_b.1", "7", "a".repeat(100)].all(text => is_name(text))
 expect not ["", "..", "-a", "a b", "a/b", "é", "a".repeat(101)].any(text => is_name(text))
