@@ -1,12 +1,13 @@
 // Who is calling, and which rows they may reach. A statement takes each table from one of these
 // functions, and a table can only be written with a `Developer`.
 
+import json { Json }
 import keys
 import sql { Row }
 import server/auth
 import server/http { Staff }
 import server/tables
-import ./core/names { Group, Plan }
+import ./core/names { Group, Plan, UserId }
 
 // In order of rank, since the library knows a role by its number.
 pub type Role = app | developer
@@ -56,4 +57,19 @@ pub fn groups() -> sql.Rows<GroupRow> { Groups.readable() }
 
 pub fn writable_groups(developer: Developer) -> sql.Writable<Groups, sql.Everyone> {
   Groups.whole().for_staff(developer)
+}
+
+pub type Users {}
+pub data User is Json { id: UserId, plan: Plan, group: Group }
+pub User is Row { group as "group_number" }
+
+Users is tables.Unowned {
+  name = "app_user"
+  Public = User
+}
+
+pub fn users() -> sql.Rows<User> { Users.readable() }
+
+pub fn writable_users(developer: Developer) -> sql.Writable<Users, sql.Everyone> {
+  Users.whole().for_staff(developer)
 }

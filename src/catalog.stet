@@ -1,10 +1,12 @@
 // The routes for the catalog, which is the app's plans and its numbered user groups.
+import error
 import json { Json }
 import server/db { Tx }
 import server/http
 import server/verbs { Verbs }
 import ./access { Developer, GroupRow, PlanRow }
 import ./core/names { Group, Plan }
+import ./refusals { refuse_any }
 
 pub fn add_routes(edit router: http.Router<Text>) {
   router.query("GET /plans", list_plans)
@@ -30,11 +32,37 @@ fn load_groups(edit tx: Tx) -> List<Group> {
   tx.all<Group>("select number from {access.groups()} order by number")
 }
 
+fn unlisted<T: Key + Copy>(wanted: [T], listed: [T]) -> List<T> {
+  Set.of(wanted).difference(Set.of(listed)).into_list()
+}
+
+// A mistyped plan would otherwise just match nobody.
+pub fn require_listed(edit tx: Tx, plans: [Plan], groups: [Group]) {
+  refuse_any(
+    "plans",
+    unlisted(plans, load_plans(edit tx)),
+    error.new(422, "these plans aren't listed", code: "unknown_plan"),
+  )
+  refuse_any(
+    "groups",
+    unlisted(groups, load_groups(edit tx)),
+    error.new(422, "these groups aren't listed", code: "unknown_group"),
+  )
+}
+
 fn list_plans(_: Developer, edit tx: Tx) -> Plans { Plans { plans: load_plans(edit tx) } }
 
 fn list_groups(_: Developer, edit tx: Tx) -> Groups { Groups { groups: load_groups(edit tx) } }
 
 fn set_plans(developer: Developer, edit tx: Tx, new: Plans) -> Plans {
+  in_use = tx.all<Plan>("""
+    select name from {access.plans()}
+    where name <> all({new.plans})
+      and exists (select 1 from {access.users()} where app_user.plan = plan.name)
+    order by name
+    """)
+  refuse_any("plans", in_use, error.conflict("these plans are in use", code: "plan_in_use"))
+
   plans = access.writable_plans(developer)
   tx.execute("delete from {plans} where name <> all({new.plans})")
   _ = tx.insert_all(plans, new.plans.map(name => PlanRow { name }), on_conflict: "do nothing")
@@ -42,6 +70,14 @@ fn set_plans(developer: Developer, edit tx: Tx, new: Plans) -> Plans {
 }
 
 fn set_groups(developer: Developer, edit tx: Tx, new: Groups) -> Groups {
+  in_use = tx.all<Group>("""
+    select number from {access.groups()}
+    where number <> all({new.groups})
+      and exists (select 1 from {access.users()} where app_user.group_number = user_group.number)
+    order by number
+    """)
+  refuse_any("groups", in_use, error.conflict("these groups are in use", code: "group_in_use"))
+
   groups = access.writable_groups(developer)
   tx.execute("delete from {groups} where number <> all({new.groups})")
   _ = tx.insert_all(

@@ -11,5 +11,16 @@ pub Migrations is db.Schema {
     db.app_id("c93497524e8f1b77"),
     db.step("create_plan", `create table plan (name text collate "C" primary key)`),
     db.step("create_user_group", "create table user_group (number bigint primary key)"),
+    db.step(
+      "create_app_user",
+      """
+        create table app_user (
+          id text collate "C" primary key,
+          plan text collate "C" not null references plan,
+          group_number bigint not null references user_group);
+        create index app_user_by_plan on app_user (plan, group_number);
+        create index app_user_by_group on app_user (group_number)
+        """,
+    ),
   ]
 }

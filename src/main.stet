@@ -11,6 +11,8 @@ import server/http
 import ./access { Role, Tokens }
 import ./catalog
 import ./database
+import ./refusals
+import ./users
 
 fn add_routes(edit router: http.Router<Text>) {
   // The app's token can't call a route that writes.
@@ -19,6 +21,7 @@ fn add_routes(edit router: http.Router<Text>) {
   // Each write says what the end state should be, so repeating one does no harm.
   router.ignore_idempotency_keys()
   catalog.add_routes(edit router)
+  users.add_routes(edit router)
   router.health("/healthz", () => true)
 }
 
@@ -54,7 +57,7 @@ pub fn main() {
         port,
         http_config,
         request => access.sign_in(request, tokens),
-        http.coded_errors,
+        refusals.render,
         add_routes,
       )
     }

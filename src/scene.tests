@@ -1,4 +1,5 @@
 // Helpers for the tests that run the real server beside an empty database, on a simulated network.
+import json
 import keys { FakeKeys }
 import server/db { Schema }
 import server/scenarios { TestClient, as_user }
@@ -27,3 +28,17 @@ pub fn with_token(name: Str, token: Str) -> TestClient {
 pub fn developer() -> TestClient { with_token("developer", admin_token) }
 
 pub fn app() -> TestClient { with_token("app", app_token) }
+
+// Runs `scene` with the plans free, pro and team, and the groups 1, 2 and 3.
+pub fn with_catalog(scene: fn()) {
+  with_server(() => {
+    expect developer().put("/plans", `{"plans":["free","pro","team"]}`).status() == 200
+    expect developer().put("/groups", `{"groups":[1,2,3]}`).status() == 200
+    scene()
+  })
+}
+
+pub fn place_user(id: Str, plan: Str, group: Int) {
+  body = json.object().put("plan", plan).put("group", group).finish()
+  expect developer().put("/users/{id}", body).status() == 200
+}

@@ -15,5 +15,17 @@ pub type Plan = Text
 
 pub type Group = Int where it >= 0
 
+// An id has to be usable as one segment of a path, or the app could never ask about its user.
+fn is_user_id(text: Str) -> Bool {
+  1 <= text.size <= 255
+    and text != "."
+    and text != ".."
+    and text.bytes.all(byte => byte >= ' ' and byte != '/' and byte != 0x7f)
+}
+
+pub type UserId = Text
+  where is_user_id(it), "must be 1 to 255 bytes that fit in one segment of a path"
+
+expect not ["", ".", "..", "a/b", "a\n", "a".repeat(256)].any(text => is_user_id(text))
 expect ["pro", "Team-2027_b.1", "7", "a".repeat(100)].all(text => is_name(text))
 expect not ["", "..", "-a", "a b", "a/b", "é", "a".repeat(101)].any(text => is_name(text))

@@ -1,0 +1,64 @@
+// The routes by which the developer says who the app's users are.
+import error
+import json { Json }
+import server/db { Page, Tx }
+import server/http
+import server/owned
+import server/verbs { Verbs }
+import ./access { Developer, User }
+import ./catalog
+import ./core/names { Group, Plan, UserId }
+
+pub fn add_routes(edit router: http.Router<Text>) {
+  router.query("GET /users", list_users)
+  router.query("GET /users/:id", show_user)
+  router.change("PUT /users/:id", put_user)
+  router.change("DELETE /users/:id", delete_user)
+  router.with(http.Options { max_body: 1 << 20 }, large => large.change("POST /users", put_users))
+}
+
+// Reads a list's `after` and `limit` from the query string.
+pub type Paging = owned.Wanted<1_000>
+
+fn list_users(_: Developer, edit tx: Tx, paging: Paging) -> Page<User> {
+  tx.page<User>(access.users(), "id", paging.page())
+}
+
+pub fn find(edit tx: Tx, id: UserId) -> User {
+  tx.find<User>(access.users(), id) else fail error.new(404, "no such user", code: "unknown_user")
+}
+
+fn show_user(_: Developer, edit tx: Tx, id: UserId) -> User { find(edit tx, id) }
+
+fn save(developer: Developer, edit tx: Tx, users: [User]) {
+  catalog.require_listed(edit tx, users.map(user => user.plan), users.map(user => user.group))
+  _ = tx.insert_all(
+    access.writable_users(developer),
+    users,
+    on_conflict: "(id) do update set plan = excluded.plan, group_number = excluded.group_number",
+  )
+}
+
+data Placement is Json { plan: Plan, group: Group }
+
+fn put_user(developer: Developer, edit tx: Tx, id: UserId, placement: Placement) -> User {
+  user = User { id, plan: placement.plan, group: placement.group }
+  save(developer, edit tx, [user])
+  user
+}
+
+const max_batch = 1_000
+
+type UserList = List<User> where it.size <= max_batch
+data Batch is Json { users: UserList }
+
+// Adds or moves all of the users, or none of them.
+fn put_users(developer: Developer, edit tx: Tx, batch: Batch) {
+  ids = Set.of(batch.users.map(user => user.id))
+  error.check(ids.size == batch.users.size, "a user is listed twice", code: "repeated_user")
+  save(developer, edit tx, batch.users)
+}
+
+fn delete_user(developer: Developer, edit tx: Tx, id: UserId) {
+  tx.delete(access.writable_users(developer), find(edit tx, id))
+}
