@@ -10,6 +10,9 @@ fn is_name(text: Str) -> Bool {
     and text.bytes.all(byte => byte.is_letter() or byte.is_digit() or punctuation.has(byte))
 }
 
+pub type Name = Text
+  where is_name(it), "must be 1 to 100 letters, digits, - _ or ., starting with a letter or a digit"
+
 pub type Plan = Text
   where is_name(it), "must be 1 to 100 letters, digits, - _ or ., starting with a letter or a digit"
 
