@@ -7,7 +7,7 @@ import sql { Row }
 import server/auth
 import server/http { Staff }
 import server/tables
-import ./core/names { Group, Plan, UserId }
+import ./core/names { Group, Name, Plan, UserId }
 
 // In order of rank, since the library knows a role by its number.
 pub type Role = app | developer
@@ -72,4 +72,34 @@ pub fn users() -> sql.Rows<User> { Users.readable() }
 
 pub fn writable_users(developer: Developer) -> sql.Writable<Users, sql.Everyone> {
   Users.whole().for_staff(developer)
+}
+
+pub type Switches {}
+
+// A list that's none covers all.
+pub data SwitchRow is Row { name: Name, plans: List<Plan>?, groups: List<Group>? }
+
+Switches is tables.Unowned {
+  name = "switch"
+  Public = SwitchRow
+}
+
+pub fn switches() -> sql.Rows<SwitchRow> { Switches.readable() }
+
+pub fn writable_switches(developer: Developer) -> sql.Writable<Switches, sql.Everyone> {
+  Switches.whole().for_staff(developer)
+}
+
+pub type Prerequisites {}
+pub data PrerequisiteRow is Row { dependent: Name, required: Name, must_be_on: Bool }
+
+Prerequisites is tables.Unowned {
+  name = "prerequisite"
+  Public = PrerequisiteRow
+}
+
+pub fn prerequisites() -> sql.Rows<PrerequisiteRow> { Prerequisites.readable() }
+
+pub fn writable_prerequisites(developer: Developer) -> sql.Writable<Prerequisites, sql.Everyone> {
+  Prerequisites.whole().for_staff(developer)
 }

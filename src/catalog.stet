@@ -18,8 +18,8 @@ pub fn add_routes(edit router: http.Router<Text>) {
 const max_plans = 20
 const max_groups = 1_000
 
-pub type PlanList = List<Plan> where it.size <= max_plans
-pub type GroupList = List<Group> where it.size <= max_groups
+type PlanList = List<Plan> where it.size <= max_plans
+type GroupList = List<Group> where it.size <= max_groups
 
 data Plans is Json { plans: PlanList }
 data Groups is Json { groups: GroupList }
@@ -58,7 +58,8 @@ fn set_plans(developer: Developer, edit tx: Tx, new: Plans) -> Plans {
   in_use = tx.all<Plan>("""
     select name from {access.plans()}
     where name <> all({new.plans})
-      and exists (select 1 from {access.users()} where app_user.plan = plan.name)
+      and (exists (select 1 from {access.users()} where app_user.plan = plan.name)
+        or name in (select unnest(switch.plans) from {access.switches()}))
     order by name
     """)
   refuse_any("plans", in_use, error.conflict("these plans are in use", code: "plan_in_use"))
@@ -73,7 +74,8 @@ fn set_groups(developer: Developer, edit tx: Tx, new: Groups) -> Groups {
   in_use = tx.all<Group>("""
     select number from {access.groups()}
     where number <> all({new.groups})
-      and exists (select 1 from {access.users()} where app_user.group_number = user_group.number)
+      and (exists (select 1 from {access.users()} where app_user.group_number = user_group.number)
+        or number in (select unnest(switch.groups) from {access.switches()}))
     order by number
     """)
   refuse_any("groups", in_use, error.conflict("these groups are in use", code: "group_in_use"))

@@ -22,5 +22,20 @@ pub Migrations is db.Schema {
         create index app_user_by_group on app_user (group_number)
         """,
     ),
+    db.step(
+      "create_switch",
+      """
+        create table switch (
+          name text collate "C" primary key,
+          plans text[],
+          groups bigint[]);
+        create table prerequisite (
+          dependent text collate "C" not null references switch on delete cascade,
+          required text collate "C" not null references switch,
+          must_be_on boolean not null,
+          primary key (dependent, required));
+        create index prerequisite_by_required on prerequisite (required)
+        """,
+    ),
   ]
 }

@@ -12,6 +12,7 @@ import ./access { Role, Tokens }
 import ./catalog
 import ./database
 import ./refusals
+import ./switches
 import ./users
 
 fn add_routes(edit router: http.Router<Text>) {
@@ -22,6 +23,7 @@ fn add_routes(edit router: http.Router<Text>) {
   router.ignore_idempotency_keys()
   catalog.add_routes(edit router)
   users.add_routes(edit router)
+  switches.add_routes(edit router)
   router.health("/healthz", () => true)
 }
 

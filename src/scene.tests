@@ -2,7 +2,7 @@
 import json
 import keys { FakeKeys }
 import server/db { Schema }
-import server/scenarios { TestClient, as_user }
+import server/scenarios { Reply, TestClient, as_user }
 import server/test_db
 import ./database
 import ./main
@@ -41,4 +41,15 @@ pub fn with_catalog(scene: fn()) {
 pub fn place_user(id: Str, plan: Str, group: Int) {
   body = json.object().put("plan", plan).put("group", group).finish()
   expect developer().put("/users/{id}", body).status() == 200
+}
+
+// Each part is JSON.
+pub fn switch_json(plans: Str = `"all"`, groups: Str = `"all"`, requires: Str = `{}`) -> Text {
+  "\{\"plans\":{plans},\"groups\":{groups},\"requires\":{requires}}"
+}
+
+pub fn try_switch(name: Str, body: Str) -> Reply { developer().put("/switches/{name}", body) }
+
+pub fn set_switch(name: Str, plans: Str = `"all"`, groups: Str = `"all"`, requires: Str = `{}`) {
+  expect try_switch(name, switch_json(plans, groups, requires)).status() == 200
 }

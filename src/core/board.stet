@@ -87,6 +87,22 @@ pub fn Board.new(take switches: Switches) -> Board {
   Board { switches, order }
 }
 
+// Returns the board with one switch added or replaced. A circle begins at that switch.
+pub fn Board.with_switch(self, name: Name, take switch: Switch) -> Board {
+  claim if succeeds { result.switches.get(name) == some(switch) }
+  claim every other: Name {
+    if succeeds and other != name { result.switches.get(other) == @switches.get(other) }
+  }
+
+  var switches = Switches()
+  switches[name] = switch
+  for other, kept in @switches {
+    if other != name { switches[other] = kept }
+  }
+
+  Board(switches)
+}
+
 fn first_unplaced(switch: Switch, placed: Set<Name>) -> Name? {
   claim if result is some(name) { switch.requires.has(name) and not placed.has(name) }
   claim if result is none {

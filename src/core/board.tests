@@ -44,3 +44,8 @@ test "of all the ways that four switches can require each other, just 543 are ac
 
   expect accepted == 543
 }
+
+test "the circle that an edit would close begins at the edited switch" {
+  board = Board(switches_of([("a", ["b"]), ("b", ["c"]), ("c", [])]))
+  expect board.with_switch("c", requiring(["a"])) fails Flaw.circle(["c", "a", "b", "c"])
+}

@@ -1,8 +1,14 @@
 // One switch, as the developer wrote it.
+import json { Json }
 import ./names { Group, Name, Plan }
 
 // The plans or the groups that a switch covers. `all` includes those that are listed later.
 pub type Cover<T: Key> = all | only(Set<T>)
+
+// Returns none if it covers all.
+pub fn Cover.listed<T: Key + Copy>(self) -> List<T>? {
+  if self is :only(listed) { listed.keys() } else { none }
+}
 
 pub table State | is_on: Bool {
   on            | true
@@ -12,3 +18,28 @@ pub table State | is_on: Bool {
 pub data Switch { plans: Cover<Plan>, groups: Cover<Group>, requires: Map<Name, State> }
 
 pub type Switches = Map<Name, Switch>
+
+pub State is Json
+pub Switch is Json
+
+// In JSON, a cover is "all" or a list. It's never null or left out, so that a slip in a client
+// can't turn a feature on for everyone.
+pub type All = all
+pub type WrittenCover<T> = word(All) | list(List<T>)
+pub WrittenCover<T: Json> is Json { tag = :untagged }
+
+pub Cover<T: Key + Copy + Owned + Ordered> is StandIn {
+  fn stand_in(self) -> WrittenCover<T> {
+    match self {
+      :all => :word(:all)
+      :only(listed) => :list(listed.keys().sorted())
+    }
+  }
+
+  fn from_stand_in(take written: WrittenCover<T>) -> Cover<T>? {
+    match written {
+      :word(_) => :all
+      :list(listed) => :only(Set.of(listed))
+    }
+  }
+}

@@ -1,0 +1,50 @@
+// Reads and writes the rows that hold the switches.
+import error
+import server/db { Tx }
+import ./access { Developer, PrerequisiteRow, SwitchRow }
+import ./core/board { Board }
+import ./core/names { Name }
+import ./core/switch { Cover, Switch, Switches }
+
+fn cover_of<T: Key + Copy>(column: List<T>?) -> Cover<T> {
+  if column is some(listed) { :only(Set.of(listed)) } else { :all }
+}
+
+// The board's switches are in order of their names.
+pub fn load(edit tx: Tx) -> Board {
+  var switches = Switches()
+  for row in tx.all<SwitchRow>("select * from {access.switches()} order by name") {
+    switches[row.name] = Switch {
+      plans: cover_of(row.plans),
+      groups: cover_of(row.groups),
+      requires: Map(),
+    }
+  }
+
+  for row in tx.all<PrerequisiteRow>("select * from {access.prerequisites()} order by required") {
+    switches[row.dependent].requires[row.required] = if row.must_be_on { :on } else { :off }
+  }
+
+  Board(switches) catch _ { fail error.other("the stored prerequisites have a circle") }
+}
+
+// Saves one of the board's switches. It takes the whole board, since that can't have a circle.
+pub fn save(developer: Developer, edit tx: Tx, board: Board, name: Name) {
+  switch = board.switches[name]
+  _ = tx.insert_all(
+    access.writable_switches(developer),
+    [SwitchRow { name, plans: switch.plans.listed(), groups: switch.groups.listed() }],
+    on_conflict: "(name) do update set plans = excluded.plans, groups = excluded.groups",
+  )
+
+  prerequisites = access.writable_prerequisites(developer)
+  tx.execute("delete from {prerequisites} where dependent = {name}")
+  _ = tx.insert_all(prerequisites, switch.requires.map((required, state) => {
+    PrerequisiteRow { dependent: name, required, must_be_on: state.is_on }
+  }))
+}
+
+// A foreign key refuses this if another switch still requires it.
+pub fn delete(developer: Developer, edit tx: Tx, name: Name) {
+  tx.must_change("delete from {access.writable_switches(developer)} where name = {name}")
+}

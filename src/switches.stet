@@ -1,0 +1,87 @@
+// The routes by which the developer edits switches.
+import error
+import format { Flat }
+import json { Json }
+import server/db { Tx }
+import server/http
+import server/verbs { Verbs }
+import ./access { Developer }
+import ./catalog
+import ./core/board { Board }
+import ./core/names { Name }
+import ./core/switch { Switch }
+import ./refusals { listing, refuse_any }
+import ./stored_board
+
+pub fn add_routes(edit router: http.Router<Text>) {
+  router.query("GET /switches/:name", show_switch)
+  router.change("PUT /switches/:name", put_switch)
+  router.change("DELETE /switches/:name", delete_switch)
+}
+
+const max_switches = 500
+const max_prerequisites = 50
+
+pub data NamedSwitch is Json { name: Name, switch: Flat<Switch> }
+
+pub fn named(board: Board, name: Name) -> NamedSwitch {
+  NamedSwitch { name, switch: Flat(board.switches[name]) }
+}
+
+pub fn require_switch(board: Board, name: Name) {
+  if not board.switches.has(name) {
+    fail error.new(404, "no such switch", code: "unknown_switch")
+  }
+}
+
+fn show_switch(_: Developer, edit tx: Tx, name: Name) -> NamedSwitch {
+  board = stored_board.load(edit tx)
+  require_switch(board, name)
+  named(board, name)
+}
+
+// Returns the board as an edit would leave it, or refuses the edit.
+pub fn edited(edit tx: Tx, board: Board, name: Name, switch: Switch) -> Board {
+  if switch.requires.size > max_prerequisites {
+    fail error.new(422, "that's too many prerequisites", code: "too_many_prerequisites")
+  }
+
+  if board.switches.size >= max_switches and not board.switches.has(name) {
+    fail error.conflict("there are too many switches, so retire some", code: "too_many_switches")
+  }
+
+  catalog.require_listed(edit tx, switch.plans.listed() else [], switch.groups.listed() else [])
+  board.with_switch(name, switch) catch flaw {
+    fail match flaw {
+      :circle(names) => {
+        listing(
+          error.conflict("each of these would require the next", code: "circle"),
+          "circle",
+          names,
+        )
+      }
+      :missing(required) => {
+        refusal = error.new(422, "this prerequisite doesn't exist", code: "unknown_prerequisite")
+        listing(refusal, "switches", [required])
+      }
+    }
+  }
+}
+
+fn put_switch(developer: Developer, edit tx: Tx, name: Name, switch: Switch) -> NamedSwitch {
+  before = stored_board.load(edit tx)
+  after = edited(edit tx, before, name, switch)
+  stored_board.save(developer, edit tx, after, name)
+  named(after, name)
+}
+
+fn delete_switch(developer: Developer, edit tx: Tx, name: Name) {
+  board = stored_board.load(edit tx)
+  require_switch(board, name)
+  refuse_any(
+    "switches",
+    board.switches.filter((_, other) => other.requires.has(name)).keys(),
+    error.conflict("these switches require it", code: "switch_in_use"),
+  )
+  stored_board.delete(developer, edit tx, name)
+}
