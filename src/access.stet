@@ -8,6 +8,7 @@ import server/auth
 import server/http { Staff }
 import server/tables
 import ./core/names { Group, Name, Plan, UserId }
+import ./core/segments { Segment }
 
 // In order of rank, since the library knows a role by its number.
 pub type Role = app | developer
@@ -67,6 +68,8 @@ Users is tables.Unowned {
   name = "app_user"
   Public = User
 }
+
+pub fn User.segment(self) -> Segment { Segment { plan: @plan, group: @group } }
 
 pub fn users() -> sql.Rows<User> { Users.readable() }
 

@@ -11,6 +11,7 @@ import server/http
 import ./access { Role, Tokens }
 import ./catalog
 import ./database
+import ./features
 import ./refusals
 import ./switches
 import ./users
@@ -24,6 +25,7 @@ fn add_routes(edit router: http.Router<Text>) {
   catalog.add_routes(edit router)
   users.add_routes(edit router)
   switches.add_routes(edit router)
+  features.add_routes(edit router)
   router.health("/healthz", () => true)
 }
 

@@ -53,3 +53,17 @@ pub fn try_switch(name: Str, body: Str) -> Reply { developer().put("/switches/{n
 pub fn set_switch(name: Str, plans: Str = `"all"`, groups: Str = `"all"`, requires: Str = `{}`) {
   expect try_switch(name, switch_json(plans, groups, requires)).status() == 200
 }
+
+// Runs `scene` with a new cart for paying users in groups 1 and 2, and two switches that follow it.
+pub fn with_shop(scene: fn()) {
+  with_catalog(() => {
+    place_user("ann", "free", 1)
+    place_user("bo", "pro", 1)
+    place_user("cy", "team", 2)
+    place_user("di", "pro", 3)
+    set_switch("cart", `["pro","team"]`, "[1,2]")
+    set_switch("old-cart", requires: `{"cart":"off"}`)
+    set_switch("one-click", groups: "[1]", requires: `{"cart":"on"}`)
+    scene()
+  })
+}

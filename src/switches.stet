@@ -28,10 +28,10 @@ pub fn named(board: Board, name: Name) -> NamedSwitch {
   NamedSwitch { name, switch: Flat(board.switches[name]) }
 }
 
+pub fn unknown() -> error.Error { error.new(404, "no such switch", code: "unknown_switch") }
+
 pub fn require_switch(board: Board, name: Name) {
-  if not board.switches.has(name) {
-    fail error.new(404, "no such switch", code: "unknown_switch")
-  }
+  if not board.switches.has(name) { fail unknown() }
 }
 
 fn show_switch(_: Developer, edit tx: Tx, name: Name) -> NamedSwitch {

@@ -89,9 +89,12 @@ pub fn Board.new(take switches: Switches) -> Board {
 
 // Returns the board with one switch added or replaced. A circle begins at that switch.
 pub fn Board.with_switch(self, name: Name, take switch: Switch) -> Board {
-  claim if succeeds { result.switches.get(name) == some(switch) }
+  claim if succeeds {
+    result.switches.has(name) and identical(result.switches[name], switch)
+  }
+
   claim every other: Name {
-    if succeeds and other != name { result.switches.get(other) == @switches.get(other) }
+    if succeeds and other != name { identical(result.switches.get(other), @switches.get(other)) }
   }
 
   var switches = Switches()

@@ -5,6 +5,13 @@ import ./names { Group, Name, Plan }
 // The plans or the groups that a switch covers. `all` includes those that are listed later.
 pub type Cover<T: Key> = all | only(Set<T>)
 
+pub fn Cover.has<T: Key>(self, item: T) -> Bool {
+  match self {
+    :all => true
+    :only(listed) => listed.has(item)
+  }
+}
+
 // Returns none if it covers all.
 pub fn Cover.listed<T: Key + Copy>(self) -> List<T>? {
   if self is :only(listed) { listed.keys() } else { none }

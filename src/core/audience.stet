@@ -1,0 +1,91 @@
+// Who really gets each feature, once its prerequisites have been followed.
+import ./board { Board }
+import ./names { Name }
+import ./segments { Segment }
+import ./switch { Switch }
+
+pub spec fn covers(switch: Switch, segment: Segment) -> Bool {
+  (switch.plans is :all or (switch.plans is :only(plans) and plans.has(segment.plan)))
+    and (switch.groups is :all or (switch.groups is :only(groups) and groups.has(segment.group)))
+}
+
+// The rule for who gets a feature. Every other claim about users is stated in terms of this.
+pub spec fn is_on(board: Board, name: Name, segment: Segment) -> Bool {
+  decreases board.rank(name)
+
+  switch = board.switches.get(name) else return false
+  covers(switch, segment) and every required, state in switch.requires {
+    is_on(board, required, segment) == (state is :on)
+  }
+}
+
+// For each switch, whether it's on in each of a list of segments.
+pub type Answers = Map<Name, List<Bool>>
+
+pub spec fn is_right(row: [Bool], board: Board, name: Name, segments: [Segment]) -> Bool {
+  row.size == segments.size
+    and every at, segment in segments { row[at] == is_on(board, name, segment) }
+}
+
+pub fn answers(board: Board, segments: [Segment]) -> Answers {
+  claim every name, _ in board.switches {
+    result.has(name) and is_right(result[name], board, name, segments)
+  }
+
+  var known = Answers()
+  for done, name in board.order {
+    invariant every earlier in board.order[..done] {
+      known.has(earlier) and is_right(known[earlier], board, earlier, segments)
+    }
+
+    known[name] = row_for(board, name, segments, known)
+  }
+
+  known
+}
+
+fn row_for(board: Board, name: Name, segments: [Segment], known: Answers) -> List<Bool> {
+  proved require board.switches.has(name)
+  proved require every required, _ in board.switches[name].requires {
+    known.has(required) and is_right(known[required], board, required, segments)
+  }
+
+  claim is_right(result, board, name, segments)
+
+  switch = board.switches[name]
+  var row =
+    segments.map(segment => switch.plans.has(segment.plan) and switch.groups.has(segment.group))
+  for required, state in switch.requires {
+    invariant row.size == segments.size
+    invariant every at, segment in segments {
+      row[at]
+        == (covers(switch, segment) and every other, wanted in switch.requires {
+          _rest.has(other) or is_on(board, other, segment) == (wanted is :on)
+        })
+    }
+
+    keep_matching(edit row, known[required], state.is_on)
+  }
+
+  row
+}
+
+fn keep_matching(edit row: List<Bool>, other: [Bool], wanted: Bool) {
+  require row.size == other.size
+  claim row.size == other.size
+  claim every at in 0..row.size { row[at] == ((old row)[at] and other[at] == wanted) }
+
+  for at in 0..row.size { row[at] = row[at] and other[at] == wanted }
+}
+
+// What a user in this segment is told.
+pub fn features(board: Board, segment: Segment) -> Map<Name, Bool> {
+  claim every name: Name { result.has(name) == board.switches.has(name) }
+  claim every name, told in result { told == is_on(board, name, segment) }
+
+  rows = answers(board, [segment])
+  var told = Map<Name, Bool>()
+  for name, _ in board.switches { told[name] = rows[name][0] }
+
+  told
+}

@@ -1,0 +1,40 @@
+import keys
+import server/scenarios { anonymous, kill, start }
+import ./scene { app, place_user, set_switch, with_catalog, with_shop }
+
+with scenarios
+with Keys, keys.KeyChecks = scene.fake_keys()
+
+fn features_of(id: Str) -> Text { app().get("/users/{id}/features").json_at("features") }
+
+test "a feature needs the user's plan, their group, and each prerequisite as required" {
+  with_shop(() => {
+    expect features_of("ann") == `{"cart":false,"old-cart":true,"one-click":false}`
+    expect features_of("bo") == `{"cart":true,"old-cart":false,"one-click":true}`
+    expect features_of("cy") == `{"cart":true,"old-cart":false,"one-click":false}`
+    expect features_of("di") == `{"cart":false,"old-cart":true,"one-click":false}`
+    expect app().get("/users/bo/features/one-click").body == `{"on":true}`
+    expect app().get("/users/cy/features/one-click").body == `{"on":false}`
+  })
+}
+
+test "an answer follows the latest edits, even after a restart" {
+  with_shop(() => {
+    set_switch("cart", plans: `["free"]`)
+    place_user("bo", "free", 2)
+    kill()
+    start([])
+    expect features_of("ann") == `{"cart":true,"old-cart":false,"one-click":true}`
+    expect features_of("bo") == `{"cart":true,"old-cart":false,"one-click":false}`
+  })
+}
+
+test "nothing is said of an unknown user or switch, or to a stranger" {
+  with_catalog(() => {
+    place_user("ann", "free", 1)
+    expect features_of("ann") == `{}`
+    expect app().get("/users/ann/features/cart").text_at("error") == "unknown_switch"
+    expect app().get("/users/zed/features").text_at("error") == "unknown_user"
+    expect anonymous().get("/users/ann/features").status() == 401
+  })
+}
