@@ -6,6 +6,7 @@ import server/http
 import server/verbs { Verbs }
 import ./access { Developer, GroupRow, PlanRow }
 import ./core/names { Group, Plan }
+import ./core/segments { Catalog }
 import ./refusals { refuse_any }
 
 pub fn add_routes(edit router: http.Router<Text>) {
@@ -30,6 +31,10 @@ fn load_plans(edit tx: Tx) -> List<Plan> {
 
 fn load_groups(edit tx: Tx) -> List<Group> {
   tx.all<Group>("select number from {access.groups()} order by number")
+}
+
+pub fn load(edit tx: Tx) -> Catalog {
+  Catalog { plans: load_plans(edit tx), groups: load_groups(edit tx) }
 }
 
 fn unlisted<T: Key + Copy>(wanted: [T], listed: [T]) -> List<T> {

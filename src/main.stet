@@ -9,6 +9,7 @@ import server/config
 import server/db { Db }
 import server/http
 import ./access { Role, Tokens }
+import ./audiences
 import ./catalog
 import ./database
 import ./features
@@ -26,6 +27,7 @@ fn add_routes(edit router: http.Router<Text>) {
   users.add_routes(edit router)
   switches.add_routes(edit router)
   features.add_routes(edit router)
+  audiences.add_routes(edit router)
   router.health("/healthz", () => true)
 }
 

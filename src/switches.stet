@@ -14,7 +14,6 @@ import ./refusals { listing, refuse_any }
 import ./stored_board
 
 pub fn add_routes(edit router: http.Router<Text>) {
-  router.query("GET /switches/:name", show_switch)
   router.change("PUT /switches/:name", put_switch)
   router.change("DELETE /switches/:name", delete_switch)
 }
@@ -32,12 +31,6 @@ pub fn unknown() -> error.Error { error.new(404, "no such switch", code: "unknow
 
 pub fn require_switch(board: Board, name: Name) {
   if not board.switches.has(name) { fail unknown() }
-}
-
-fn show_switch(_: Developer, edit tx: Tx, name: Name) -> NamedSwitch {
-  board = stored_board.load(edit tx)
-  require_switch(board, name)
-  named(board, name)
 }
 
 // Returns the board as an edit would leave it, or refuses the edit.

@@ -1,6 +1,7 @@
 // The routes by which the developer says who the app's users are.
 import error
 import json { Json }
+import sql { Row }
 import server/db { Page, Tx }
 import server/http
 import server/owned
@@ -8,6 +9,7 @@ import server/verbs { Verbs }
 import ./access { Developer, User }
 import ./catalog
 import ./core/names { Group, Plan, UserId }
+import ./core/segments { Headcount, Segment }
 
 pub fn add_routes(edit router: http.Router<Text>) {
   router.query("GET /users", list_users)
@@ -22,6 +24,29 @@ pub type Paging = owned.Wanted<1_000>
 
 fn list_users(_: Developer, edit tx: Tx, paging: Paging) -> Page<User> {
   tx.page<User>(access.users(), "id", paging.page())
+}
+
+// Returns a page of the users who are in any of the segments.
+pub fn page_in(edit tx: Tx, segments: [Segment], paging: Paging) -> Page<User> {
+  (plans, groups) = (segments.map(each => each.plan), segments.map(each => each.group))
+  rows = access.users().where(
+    "(app_user.plan, app_user.group_number) in (select * from unnest({plans}::text[], {groups}::bigint[]))"
+  )
+  tx.page<User>(rows, "id", paging.page())
+}
+
+data Tally is Row { plan: Plan, group_number: Group, users: Size }
+
+pub fn headcounts(edit tx: Tx) -> List<Headcount> {
+  tallies = tx.all<Tally>("""
+    select plan, group_number, count(*) as users from {access.users()} group by plan, group_number
+    """)
+  tallies.map(tally => {
+    Headcount {
+      segment: Segment { plan: tally.plan, group: tally.group_number },
+      users: tally.users,
+    }
+  })
 }
 
 pub fn find(edit tx: Tx, id: UserId) -> User {

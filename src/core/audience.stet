@@ -1,7 +1,7 @@
 // Who really gets each feature, once its prerequisites have been followed.
 import ./board { Board }
 import ./names { Name }
-import ./segments { Segment }
+import ./segments { Headcount, Segment }
 import ./switch { Switch }
 
 pub spec fn covers(switch: Switch, segment: Segment) -> Bool {
@@ -88,4 +88,50 @@ pub fn features(board: Board, segment: Segment) -> Map<Name, Bool> {
   for name, _ in board.switches { told[name] = rows[name][0] }
 
   told
+}
+
+// Returns those of the segments whose users get the feature.
+pub fn reached(board: Board, name: Name, segments: [Segment]) -> List<Segment> {
+  require board.switches.has(name)
+  claim result == segments.filter(segment => is_on(board, name, segment))
+
+  rows = answers(board, segments)
+  var found = List<Segment>()
+  for at, segment in segments {
+    invariant found == segments[..at].filter(earlier => is_on(board, name, earlier))
+
+    if rows[name][at] { found.push(segment) }
+  }
+
+  found
+}
+
+pub spec fn audience_size(board: Board, name: Name, headcounts: [Headcount]) -> Int {
+  headcounts.sum(each => if is_on(board, name, each.segment) { each.users } else { 0 })
+}
+
+// Returns how many users get each feature.
+pub fn counts(board: Board, headcounts: [Headcount]) -> Map<Name, Int> {
+  claim every name, _ in board.switches {
+    result.get(name) == some(audience_size(board, name, headcounts))
+  }
+
+  rows = answers(board, headcounts.map(each => each.segment))
+  var sizes = Map<Name, Int>()
+  for name, _ in board.switches {
+    invariant every other, _ in board.switches {
+      _rest.has(other) or sizes.get(other) == some(audience_size(board, other, headcounts))
+    }
+
+    var total = 0
+    for at, is_told in rows[name] {
+      invariant total == audience_size(board, name, headcounts[..at])
+
+      if is_told { total += headcounts[at].users }
+    }
+
+    sizes[name] = total
+  }
+
+  sizes
 }

@@ -1,0 +1,47 @@
+// The routes that show the switches, and who really gets each one's feature.
+import format { Flat }
+import json { Json }
+import server/db { Page, Tx }
+import server/http
+import server/verbs { Verbs }
+import ./access { Developer, User }
+import ./catalog
+import ./core/audience
+import ./core/board { Board }
+import ./core/names { Name }
+import ./core/switch { Switch }
+import ./stored_board
+import ./switches
+import ./users { Paging }
+
+pub fn add_routes(edit router: http.Router<Text>) {
+  router.query("GET /switches", list_switches)
+  router.query("GET /switches/:name", show_switch)
+  router.query("GET /switches/:name/audience", list_audience)
+}
+
+data CountedSwitch is Json { name: Name, switch: Flat<Switch>, audience: Int }
+data SwitchList is Json { switches: List<CountedSwitch> }
+
+fn counted(board: Board, name: Name, counts: Map<Name, Int>) -> CountedSwitch {
+  CountedSwitch { name, switch: Flat(board.switches[name]), audience: counts[name] }
+}
+
+fn list_switches(_: Developer, edit tx: Tx) -> SwitchList {
+  board = stored_board.load(edit tx)
+  counts = audience.counts(board, users.headcounts(edit tx))
+  SwitchList { switches: board.switches.map((name, _) => counted(board, name, counts)) }
+}
+
+fn show_switch(_: Developer, edit tx: Tx, name: Name) -> CountedSwitch {
+  board = stored_board.load(edit tx)
+  switches.require_switch(board, name)
+  counted(board, name, audience.counts(board, users.headcounts(edit tx)))
+}
+
+fn list_audience(_: Developer, edit tx: Tx, name: Name, paging: Paging) -> Page<User> {
+  board = stored_board.load(edit tx)
+  switches.require_switch(board, name)
+  segments = audience.reached(board, name, catalog.load(edit tx).segments())
+  users.page_in(edit tx, segments, paging)
+}
