@@ -43,5 +43,5 @@ fn list_audience(_: Developer, edit tx: Tx, name: Name, paging: Paging) -> Page<
   board = stored_board.load(edit tx)
   switches.require_switch(board, name)
   segments = audience.reached(board, name, catalog.load(edit tx).segments())
-  users.page_in(edit tx, segments, paging)
+  users.page_in(edit tx, segments, paging.page())
 }

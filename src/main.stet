@@ -13,6 +13,7 @@ import ./audiences
 import ./catalog
 import ./database
 import ./features
+import ./previews
 import ./refusals
 import ./switches
 import ./users
@@ -28,6 +29,7 @@ fn add_routes(edit router: http.Router<Text>) {
   switches.add_routes(edit router)
   features.add_routes(edit router)
   audiences.add_routes(edit router)
+  previews.add_routes(edit router)
   router.health("/healthz", () => true)
 }
 

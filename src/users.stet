@@ -2,7 +2,7 @@
 import error
 import json { Json }
 import sql { Row }
-import server/db { Page, Tx }
+import server/db { Page, PageRequest, Tx }
 import server/http
 import server/owned
 import server/verbs { Verbs }
@@ -27,12 +27,12 @@ fn list_users(_: Developer, edit tx: Tx, paging: Paging) -> Page<User> {
 }
 
 // Returns a page of the users who are in any of the segments.
-pub fn page_in(edit tx: Tx, segments: [Segment], paging: Paging) -> Page<User> {
+pub fn page_in(edit tx: Tx, segments: [Segment], wanted: PageRequest) -> Page<User> {
   (plans, groups) = (segments.map(each => each.plan), segments.map(each => each.group))
   rows = access.users().where(
     "(app_user.plan, app_user.group_number) in (select * from unnest({plans}::text[], {groups}::bigint[]))"
   )
-  tx.page<User>(rows, "id", paging.page())
+  tx.page<User>(rows, "id", wanted)
 }
 
 data Tally is Row { plan: Plan, group_number: Group, users: Size }

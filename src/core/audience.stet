@@ -28,12 +28,14 @@ pub spec fn is_right(row: [Bool], board: Board, name: Name, segments: [Segment])
 }
 
 pub fn answers(board: Board, segments: [Segment]) -> Answers {
+  claim every name: Name { result.has(name) == board.switches.has(name) }
   claim every name, _ in board.switches {
     result.has(name) and is_right(result[name], board, name, segments)
   }
 
   var known = Answers()
   for done, name in board.order {
+    invariant every other, _ in known { board.switches.has(other) }
     invariant every earlier in board.order[..done] {
       known.has(earlier) and is_right(known[earlier], board, earlier, segments)
     }

@@ -1,0 +1,52 @@
+import keys
+import server/scenarios { Reply }
+import ./scene { app, developer, switch_json, with_shop }
+
+with scenarios
+with Keys, keys.KeyChecks = scene.fake_keys()
+
+fn ask(name: Str, body: Str, query: Str = "") -> Reply {
+  developer().post("/switches/{name}/preview{query}", body)
+}
+
+test "a preview follows an edit through the switches that depend on it, and saves nothing" {
+  with_shop(() => {
+    before = developer().get("/switches").body
+    shown = ask("cart", switch_json(`["free","pro"]`, "[1,2]"))
+    expect shown.json_at("features.0") == `{"name":"cart","gains":1,"losses":1}`
+    expect shown.json_at("features.1") == `{"name":"old-cart","gains":1,"losses":1}`
+    expect shown.json_at("features.2") == `{"name":"one-click","gains":1,"losses":0}`
+    expect shown.int_at("users.items.size") == 2
+    expect shown.json_at("users.items.0")
+      == `{"id":"ann","plan":"free","group":1,"gains":["cart","one-click"],"loses":["old-cart"]}`
+    expect shown.json_at("users.items.1")
+      == `{"id":"cy","plan":"team","group":2,"gains":["old-cart"],"loses":["cart"]}`
+    expect developer().get("/switches").body == before
+  })
+}
+
+test "an edit that reaches no user has an empty preview" {
+  with_shop(() => {
+    expect ask("one-click", switch_json(`["pro"]`, "[1]")).body
+      == `{"features":[],"users":{"items":[]}}`
+  })
+}
+
+test "a new switch's preview lists its audience, in pages" {
+  with_shop(() => {
+    body = switch_json(requires: `{"cart":"on"}`)
+    first = ask("coupons", body, "?limit=1")
+    expect first.json_at("features") == `[{"name":"coupons","gains":2,"losses":0}]`
+    expect first.text_at("users.items.0.id") == "bo"
+    last = ask("coupons", body, "?after={first.text_at("users.next")}")
+    expect last.int_at("users.items.size") == 1 and last.text_at("users.items.0.id") == "cy"
+  })
+}
+
+test "a preview is refused as its edit would be" {
+  with_shop(() => {
+    circle = ask("cart", switch_json(requires: `{"old-cart":"off"}`))
+    expect circle.status() == 409 and circle.json_at("circle") == `["cart","old-cart","cart"]`
+    expect app().post("/switches/cart/preview", switch_json()).status() == 403
+  })
+}
