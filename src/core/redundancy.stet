@@ -1,0 +1,131 @@
+// Finds the switches that no longer decide anything. Callers pass all of the catalog's segments,
+// and not just today's users', so that it also holds for whoever signs up or moves tomorrow.
+import json { Json }
+import ./audience { Answers, is_on, is_right }
+import ./board { Board }
+import ./names { Name }
+import ./segments { Segment }
+
+pub data Prerequisite { switch: Name }
+
+// What the app can use in place of a switch.
+pub type Replacement = always_on | always_off | same_as(Prerequisite) | opposite_of(Prerequisite)
+pub Replacement is Json { tag = :member("kind") }
+
+pub spec fn says_on(replacement: Replacement, board: Board, segment: Segment) -> Bool {
+  match replacement {
+    :always_on => true
+    :always_off => false
+    :same_as(other) => is_on(board, other.switch, segment)
+    :opposite_of(other) => not is_on(board, other.switch, segment)
+  }
+}
+
+// Two unrelated features may have the same audience by chance, so a switch can only be replaced by
+// one of its own prerequisites.
+pub spec fn is_candidate(replacement: Replacement, board: Board, name: Name) -> Bool {
+  switch = board.switches.get(name) else return false
+  match replacement {
+    :always_on | :always_off => true
+    :same_as(other) | :opposite_of(other) => switch.requires.has(other.switch)
+  }
+}
+
+// With no segments, a switch would be both always on and always off, so nothing replaces it.
+pub spec fn replaces(
+  replacement: Replacement,
+  board: Board,
+  name: Name,
+  segments: [Segment],
+) -> Bool {
+  not segments.is_empty() and is_candidate(replacement, board, name) and every segment in segments {
+    says_on(replacement, board, segment) == is_on(board, name, segment)
+  }
+}
+
+// Returns a replacement for each switch that has one, and prefers a constant.
+pub fn suggestions(board: Board, segments: [Segment]) -> Map<Name, Replacement> {
+  claim every name, replacement in result { replaces(replacement, board, name, segments) }
+  claim every name: Name {
+    every replacement: Replacement {
+      if replaces(replacement, board, name, segments) { result.has(name) }
+    }
+  }
+
+  rows = audience.answers(board, segments)
+  var found = Map<Name, Replacement>()
+  for name, _ in board.switches {
+    if first_replacement(board, name, segments, rows) is some(replacement) {
+      found[name] = replacement
+    }
+  }
+
+  found
+}
+
+pub fn can_replace(
+  replacement: Replacement,
+  board: Board,
+  name: Name,
+  segments: [Segment],
+) -> Bool {
+  claim result == replaces(replacement, board, name, segments)
+
+  board.switches.has(name)
+    and fits(replacement, board, name, segments, audience.answers(board, segments))
+}
+
+spec fn has_rows(rows: Answers, board: Board, segments: [Segment]) -> Bool {
+  every name, _ in board.switches {
+    rows.has(name) and is_right(rows[name], board, name, segments)
+  }
+}
+
+fn first_replacement(board: Board, name: Name, segments: [Segment], rows: Answers) -> Replacement? {
+  proved require board.switches.has(name) and has_rows(rows, board, segments)
+  claim if result is some(replacement) { replaces(replacement, board, name, segments) }
+  claim every replacement: Replacement {
+    if replaces(replacement, board, name, segments) { result is not none }
+  }
+
+  if fits(:always_on, board, name, segments, rows) { return :always_on }
+  if fits(:always_off, board, name, segments, rows) { return :always_off }
+  for switch, _ in board.switches[name].requires {
+    other = Prerequisite { switch }
+    if fits(:same_as(other), board, name, segments, rows) { return :same_as(other) }
+    if fits(:opposite_of(other), board, name, segments, rows) { return :opposite_of(other) }
+  }
+
+  none
+}
+
+fn fits(
+  replacement: Replacement,
+  board: Board,
+  name: Name,
+  segments: [Segment],
+  rows: Answers,
+) -> Bool {
+  proved require board.switches.has(name) and has_rows(rows, board, segments)
+  claim result == replaces(replacement, board, name, segments)
+
+  if segments.is_empty() { return false }
+  (row, requires) = (rows[name], board.switches[name].requires)
+  match replacement {
+    :always_on => not row.has(false)
+    :always_off => not row.has(true)
+    :same_as(other) => requires.has(other.switch) and row == rows[other.switch]
+    :opposite_of(other) => requires.has(other.switch) and are_opposite(row, rows[other.switch])
+  }
+}
+
+fn are_opposite(first: [Bool], second: [Bool]) -> Bool {
+  require first.size == second.size
+  claim result == every at in 0..first.size { first[at] != second[at] }
+
+  for at, is_told in first {
+    if is_told == second[at] { return false }
+  }
+
+  true
+}
