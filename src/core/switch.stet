@@ -22,6 +22,10 @@ pub table State | is_on: Bool {
   off           | false
 }
 
+pub fn State.opposite(self) -> State {
+  if self is :on { :off } else { :on }
+}
+
 pub data Switch { plans: Cover<Plan>, groups: Cover<Group>, requires: Map<Name, State> }
 
 pub type Switches = Map<Name, Switch>

@@ -1,0 +1,57 @@
+import ./audience
+import ./names { Plan }
+import ./segments { Catalog }
+import ./switch { Cover }
+
+const everyone = Catalog { plans: ["free", "pro"], groups: [1] }.segments()
+
+fn board_of(switches: Str) -> Board { Board(json.decode<Switches>(switches)) }
+
+test "a switch that required an always-on switch to be off doesn't come on" {
+  board = board_of("""
+    \{"done": \{"plans": "all", "groups": "all", "requires": \{}},
+     "fallback": \{"plans": "all", "groups": "all", "requires": \{"done": "off"}}}
+    """)
+  after = retire(board, "done", :always_on, everyone) else panic("it's on for everyone")
+  expect json.encode(after.switches) == `{"fallback":{"plans":[],"groups":"all","requires":{}}}`
+  expect retire(board, "done", :always_off, everyone) is none
+  expect retire(board, "absent", :always_off, everyone) is none
+}
+
+// Four switches, each of which covers some of two plans and may require any of those before it.
+fn small_board(number: Int) -> Board {
+  names: List<Name> = ["a", "b", "c", "d"]
+  plan_choices: List<Cover<Plan>> = [:all, :only(Set()), :only(Set.of(["pro"]))]
+  var switches = Switches(), digits = number
+  for at, name in names {
+    var switch = Switch { plans: plan_choices[digits % 3], groups: :all, requires: Map() }
+    digits /= 3
+    for earlier in names[..at] {
+      if digits % 3 > 0 { switch.requires[earlier] = State.all[digits % 3 - 1] }
+      digits /= 3
+    }
+
+    switches[name] = switch
+  }
+
+  Board(switches)
+}
+
+test "on every small board, following any suggestion leaves the other features as they were" {
+  set_time_limit(120s)
+  var retired = 0
+  for number in 0..3.pow(10) {
+    board = small_board(number)
+    for name, replacement in redundancy.suggestions(board, everyone) {
+      after = retire(board, name, replacement, everyone) else panic("it was suggested")
+      for segment in everyone {
+        expect audience.features(after, segment)
+          == audience.features(board, segment).filter((other, _) => other != name)
+      }
+
+      retired += 1
+    }
+  }
+
+  expect retired > 100_000
+}
