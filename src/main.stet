@@ -15,6 +15,7 @@ import ./database
 import ./features
 import ./previews
 import ./refusals
+import ./retirements
 import ./switches
 import ./users
 
@@ -30,6 +31,7 @@ fn add_routes(edit router: http.Router<Text>) {
   features.add_routes(edit router)
   audiences.add_routes(edit router)
   previews.add_routes(edit router)
+  retirements.add_routes(edit router)
   router.health("/healthz", () => true)
 }
 

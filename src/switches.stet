@@ -73,7 +73,7 @@ fn delete_switch(developer: Developer, edit tx: Tx, name: Name) {
   require_switch(board, name)
   refuse_any(
     "switches",
-    board.switches.filter((_, other) => other.requires.has(name)).keys(),
+    board.dependents(name),
     error.conflict("these switches require it", code: "switch_in_use"),
   )
   stored_board.delete(developer, edit tx, name)

@@ -87,6 +87,11 @@ pub fn Board.new(take switches: Switches) -> Board {
   Board { switches, order }
 }
 
+// Returns the switches that have this one as a prerequisite.
+pub fn Board.dependents(self, name: Name) -> List<Name> {
+  @switches.keys().filter(other => @switches[other].requires.has(name))
+}
+
 // Returns the board with one switch added or replaced. A circle begins at that switch.
 pub fn Board.with_switch(self, name: Name, take switch: Switch) -> Board {
   claim if succeeds {

@@ -1,0 +1,110 @@
+import keys
+import tasks
+import server/scenarios { Reply }
+import ./scene { app, developer, place_user, set_switch, switch_json, try_switch, with_shop }
+
+with scenarios
+with Keys, keys.KeyChecks = scene.fake_keys()
+
+const always_on: Str = `{"kind":"always_on"}`
+
+fn send_retirement(name: Str, replacement: Str) -> Reply {
+  developer().post("/switches/{name}/retire", "\{\"replacement\":{replacement}}")
+}
+
+fn suggestion_for(name: Str) -> Text? {
+  listed = developer().get("/retirements")
+  for at in 0..listed.int_at("retirements.size") {
+    if listed.text_at("retirements.{at}.name") == name { return listed.json_at("retirements.{at}") }
+  }
+
+  none
+}
+
+test "a finished rollout is suggested with its edits, and retiring it makes them" {
+  with_shop(() => {
+    set_switch("cart", `["free","pro","team"]`, "[1,2,3]")
+    edits = `{"old-cart":{"kind":"cover_no_plans"},"one-click":{"kind":"drop_prerequisite"}}`
+    expect suggestion_for("cart")
+      == "\{\"name\":\"cart\",\"replacement\":{always_on},\"edits\":{edits}}"
+
+    retired = send_retirement("cart", always_on)
+    expect retired.json_at("edited.0")
+      == `{"name":"old-cart","plans":[],"groups":"all","requires":{}}`
+    expect retired.json_at("edited.1")
+      == `{"name":"one-click","plans":"all","groups":[1],"requires":{}}`
+    expect app().get("/users/bo/features").json_at("features")
+      == `{"old-cart":false,"one-click":true}`
+    expect send_retirement("cart", always_on).status() == 404
+  })
+}
+
+test "a switch that mirrors its prerequisite hands that on to its dependents" {
+  with_shop(() => {
+    set_switch("banner", groups: "[1]", requires: `{"old-cart":"on"}`)
+    opposite = `{"kind":"opposite_of","switch":"cart"}`
+    edits = `{"banner":{"kind":"require_instead","switch":"cart","state":"off"}}`
+    expect suggestion_for("old-cart")
+      == "\{\"name\":\"old-cart\",\"replacement\":{opposite},\"edits\":{edits}}"
+    expect send_retirement("old-cart", opposite).status() == 200
+    expect developer().get("/switches/banner").json_at("requires") == `{"cart":"off"}`
+  })
+}
+
+test "a switch that all of today's users have isn't suggested if a new user could lack it" {
+  with_shop(() => {
+    place_user("di", "pro", 2)
+    set_switch("cart", groups: "[1,2]")
+    expect developer().get("/switches/cart").int_at("audience") == 4
+    expect suggestion_for("cart") is none
+    expect send_retirement("cart", always_on).text_at("error") == "not_replaceable"
+  })
+}
+
+test "a suggestion that has gone stale is refused" {
+  with_shop(() => {
+    set_switch("cart", plans: "[]")
+    before = developer().get("/switches").body
+    expect send_retirement("cart", always_on).status() == 409
+    expect send_retirement("cart", `{"kind":"same_as","switch":"one-click"}`).status() == 409
+    expect developer().get("/switches").body == before
+  })
+}
+
+test "a switch that comes to require one as it's retired is either edited or refused" {
+  with_shop(() => {
+    set_switch("cart")
+    delay = each(0s, 1s)
+    statuses = tasks.map_index(2, at => {
+      if at == 1 {
+        return try_switch("legacy", switch_json(requires: `{"cart":"off"}`)).status()
+      }
+
+      _ = tasks.sleep(delay)
+      send_retirement("cart", always_on).status()
+    })
+
+    told = app().get("/users/ann/features/legacy")
+    expect statuses[0] == 200
+    if statuses[1] == 200 {
+      expect told.body == `{"on":false}`
+    } else {
+      expect statuses[1] == 422 and told.status() == 404
+    }
+  })
+}
+
+test "a retirement is saved whole or not at all, whatever fails" {
+  set_time_limit(120s)
+  with_shop(() => {
+    set_switch("cart")
+    before = developer().get("/switches").json_at("switches")
+    reply = simulate(() => send_retirement("cart", always_on))
+    expect scenarios.becomes_true(5m, () => developer().get("/switches").end is :status(200))
+
+    old_cart = `{"name":"old-cart","plans":[],"groups":"all","requires":{},"audience":0}`
+    one_click = `{"name":"one-click","plans":"all","groups":[1],"requires":{},"audience":2}`
+    now = developer().get("/switches").json_at("switches")
+    expect now == "[{old_cart},{one_click}]" or (now == before and reply.end is not :status(200))
+  })
+}
