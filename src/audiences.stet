@@ -27,21 +27,33 @@ fn counted(board: Board, name: Name, counts: Map<Name, Int>) -> CountedSwitch {
   CountedSwitch { name, switch: Flat(board.switches[name]), audience: counts[name] }
 }
 
-fn list_switches(_: Developer, edit tx: Tx) -> SwitchList {
+fn count(request: http.Request, edit tx: Tx, board: Board) -> Map<Name, Int> {
+  headcounts = users.headcounts(edit tx)
+  request.compute(() => audience.counts(board, headcounts))
+}
+
+fn list_switches(_: Developer, edit tx: Tx, request: http.Request) -> SwitchList {
   board = stored_board.load(edit tx)
-  counts = audience.counts(board, users.headcounts(edit tx))
+  counts = count(request, edit tx, board)
   SwitchList { switches: board.switches.map((name, _) => counted(board, name, counts)) }
 }
 
-fn show_switch(_: Developer, edit tx: Tx, name: Name) -> CountedSwitch {
+fn show_switch(_: Developer, edit tx: Tx, request: http.Request, name: Name) -> CountedSwitch {
   board = stored_board.load(edit tx)
   switches.require_switch(board, name)
-  counted(board, name, audience.counts(board, users.headcounts(edit tx)))
+  counted(board, name, count(request, edit tx, board))
 }
 
-fn list_audience(_: Developer, edit tx: Tx, name: Name, paging: Paging) -> Page<User> {
+fn list_audience(
+  _: Developer,
+  edit tx: Tx,
+  request: http.Request,
+  name: Name,
+  paging: Paging,
+) -> Page<User> {
   board = stored_board.load(edit tx)
   switches.require_switch(board, name)
-  segments = audience.reached(board, name, catalog.load(edit tx).segments())
-  users.page_in(edit tx, segments, paging.page())
+  segments = catalog.load(edit tx).segments()
+  reached = request.compute(() => audience.reached(board, name, segments))
+  users.page_in(edit tx, reached, paging.page())
 }

@@ -19,6 +19,8 @@ import ./retirements
 import ./switches
 import ./users
 
+const max_analysis_time = 15s
+
 fn add_routes(edit router: http.Router<Text>) {
   // The app's token can't call a route that writes.
   claim before http.Router.adds(_, route, _) { route.entry is :staff or not route.writes }
@@ -29,9 +31,14 @@ fn add_routes(edit router: http.Router<Text>) {
   users.add_routes(edit router)
   switches.add_routes(edit router)
   features.add_routes(edit router)
-  audiences.add_routes(edit router)
-  previews.add_routes(edit router)
-  retirements.add_routes(edit router)
+
+  // These work out every switch for every plan and group, which takes about a second at the limits.
+  router.with(http.Options { cpu: max_analysis_time }, heavy => {
+    audiences.add_routes(edit heavy)
+    previews.add_routes(edit heavy)
+    retirements.add_routes(edit heavy)
+  })
+
   router.health("/healthz", () => true)
 }
 
@@ -58,6 +65,7 @@ pub fn main() {
   // Transactions behave as if they ran one at a time, across all copies of the server. So two edits
   // that are each harmless can't close a circle between them.
   var opened = db.open_from_settings(db.all_serializable())
+  opened.idle_transaction_timeout = max_analysis_time
   opened.migrate<database.Migrations>()
 
   cores.each(config.core_count(port), _ => {

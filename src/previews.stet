@@ -4,8 +4,9 @@ import server/db { Page, Tx }
 import server/http
 import server/owned
 import server/verbs { Verbs }
-import ./access { Developer }
-import ./core/comparison
+import ./access { Developer, User }
+import ./core/board { Board }
+import ./core/comparison { Change }
 import ./core/names { Group, Name, Plan, UserId }
 import ./core/switch { Switch }
 import ./stored_board
@@ -31,10 +32,18 @@ data UserImpact is Json {
 
 data Preview is Json { features: List<FeatureImpact>, users: Page<UserImpact> }
 
-fn preview(_: Developer, edit tx: Tx, name: Name, switch: Switch, paging: Paging) -> Preview {
+fn preview(
+  _: Developer,
+  edit tx: Tx,
+  request: http.Request,
+  name: Name,
+  switch: Switch,
+  paging: Paging,
+) -> Preview {
   before = stored_board.load(edit tx)
   after = switches.edited(edit tx, before, name, switch)
-  compared = comparison.compare(before, after, users.headcounts(edit tx))
+  headcounts = users.headcounts(edit tx)
+  compared = request.compute(() => comparison.compare(before, after, headcounts))
   features = compared.impacts
     .filter((_, impact) => impact.gains > 0 or impact.losses > 0)
     .map((feature, impact) => FeatureImpact {
@@ -44,19 +53,14 @@ fn preview(_: Developer, edit tx: Tx, name: Name, switch: Switch, paging: Paging
     })
 
   page = users.page_in(edit tx, compared.affected, paging.page())
-  items = page.items.map(user => {
-    change = comparison.change_for(before, after, user.segment())
-    UserImpact {
-      id: user.id,
-      plan: user.plan,
-      group: user.group,
-      gains: change.gains,
-      loses: change.loses,
-    }
-  })
-
+  items = request.compute(() => page.items.map(user => impact_on(user, before, after)))
   Preview {
     features: features.sorted_by(each => each.name[..]),
     users: Page { items, next: page.next },
   }
+}
+
+fn impact_on(user: User, before: Board, after: Board) -> UserImpact {
+  Change { gains, loses } = comparison.change_for(before, after, user.segment())
+  UserImpact { id: user.id, plan: user.plan, group: user.group, gains, loses }
 }

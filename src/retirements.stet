@@ -20,9 +20,10 @@ pub fn add_routes(edit router: http.Router<Text>) {
 data Suggestion is Json { name: Name, replacement: Replacement, edits: Map<Name, Edit> }
 data Suggestions is Json { retirements: List<Suggestion> }
 
-fn list_suggestions(_: Developer, edit tx: Tx) -> Suggestions {
+fn list_suggestions(_: Developer, edit tx: Tx, request: http.Request) -> Suggestions {
   board = stored_board.load(edit tx)
-  found = redundancy.suggestions(board, catalog.load(edit tx).segments())
+  segments = catalog.load(edit tx).segments()
+  found = request.compute(() => redundancy.suggestions(board, segments))
   retirements = found.map((name, replacement) => {
     edits = Map.of(board.dependents(name), dependent => {
       (dependent, retirement.edit_for(board.switches[dependent], name, replacement))

@@ -21,7 +21,8 @@ pub fn load(edit tx: Tx) -> Board {
     }
   }
 
-  for row in tx.all<PrerequisiteRow>("select * from {access.prerequisites()} order by required") {
+  prerequisites = access.prerequisites()
+  for row in tx.all<PrerequisiteRow>("select * from {prerequisites} order by dependent, required") {
     switches[row.dependent].requires[row.required] = if row.must_be_on { :on } else { :off }
   }
 

@@ -72,7 +72,7 @@ fn row_for(board: Board, name: Name, segments: [Segment], known: Answers) -> Lis
   row
 }
 
-fn keep_matching(edit row: List<Bool>, other: [Bool], wanted: Bool) {
+fn keep_matching(edit row: [Bool], other: [Bool], wanted: Bool) {
   require row.size == other.size
   claim row.size == other.size
   claim every at in 0..row.size { row[at] == ((old row)[at] and other[at] == wanted) }

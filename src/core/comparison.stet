@@ -130,7 +130,7 @@ fn affected(
   found
 }
 
-fn mark_differences(edit marks: List<Bool>, first: [Bool], second: [Bool]) {
+fn mark_differences(edit marks: [Bool], first: [Bool], second: [Bool]) {
   require first.size == marks.size and second.size == marks.size
   claim marks.size == first.size
   claim every at in 0..marks.size { marks[at] == ((old marks)[at] or first[at] != second[at]) }

@@ -1,0 +1,102 @@
+#!/usr/bin/env python3
+"""Fills the built program to every limit, and checks each route's answer at that size."""
+import json
+import os
+import subprocess
+import time
+import urllib.error
+import urllib.request
+
+ADMIN, APP = "the-developer-token-for-this-test", "the-app-token-for-this-test"
+PLANS = [f"p{n:02}".ljust(100, "x") for n in range(20)]
+GROUPS = [2**63 - 1000 + n for n in range(1000)]
+NAMES = [f"s{n:03}".ljust(100, "x") for n in range(500)]
+USERS = [{"id": f"u{p:02}-{g:03}".ljust(255, "x"), "plan": plan, "group": group}
+         for p, plan in enumerate(PLANS) for g, group in enumerate(GROUPS)]
+slowest = {}
+
+
+def call(method, route, *names, body=None, token=ADMIN, status=200):
+    request = urllib.request.Request(
+        os.environ["URL"] + route.format(*names), method=method,
+        data=None if body is None else json.dumps(body).encode(),
+        headers={"Authorization": f"Bearer {token}", "Content-Type": "application/json"})
+    began = time.monotonic()
+    try:
+        reply = urllib.request.urlopen(request, timeout=60)
+    except urllib.error.HTTPError as refusal:
+        reply = refusal
+    text = reply.read()
+    assert reply.status == status, (method, route, reply.status, text[:300])
+    slowest[method, route] = max(slowest.get((method, route), 0), time.monotonic() - began)
+    return json.loads(text) if text else None
+
+
+def wait_until_up():
+    for _ in range(300):
+        try:
+            return urllib.request.urlopen(os.environ["URL"] + "/healthz", timeout=5)
+        except OSError:
+            time.sleep(0.1)
+    raise SystemExit("the server didn't start")
+
+
+def switch(requires, groups=GROUPS):
+    return {"plans": PLANS, "groups": groups, "requires": {name: "on" for name in requires}}
+
+
+def fill():
+    call("PUT", "/plans", body={"plans": PLANS})
+    call("PUT", "/groups", body={"groups": GROUPS})
+    for at in range(0, len(USERS), 1000):
+        call("POST", "/users", body={"users": USERS[at:at + 1000]}, status=204)
+    # Each switch requires the first, and the 49 before itself.
+    for at, name in enumerate(NAMES):
+        requires = NAMES[:min(at, 1)] + NAMES[max(at - 49, 1):at]
+        call("PUT", "/switches/{}", name, body=switch(requires))
+
+
+def check_limits():
+    call("PUT", "/plans", body={"plans": PLANS + ["more"]}, status=400)
+    call("PUT", "/groups", body={"groups": GROUPS + [0]}, status=400)
+    call("POST", "/users", body={"users": USERS[:1001]}, status=400)
+    call("PUT", "/switches/more", body=switch([]), status=409)
+    call("PUT", "/switches/{}", NAMES[-1], body=switch(NAMES[:51]), status=422)
+    assert call("PUT", "/plans", body={"plans": []}, status=409)["plans"] == PLANS
+    assert call("PUT", "/groups", body={"groups": []}, status=409)["groups"] == GROUPS
+
+
+def check_answers():
+    first, last, user = NAMES[0], NAMES[-1], USERS[-1]["id"]
+    told = call("GET", "/users/{}/features", user, token=APP)["features"]
+    assert told == dict.fromkeys(NAMES, True)
+    assert call("GET", "/users/{}/features/{}", user, last, token=APP) == {"on": True}
+    assert call("GET", "/users")["items"] == USERS[:1000]
+    assert [each["audience"] for each in call("GET", "/switches")["switches"]] == [20_000] * 500
+    assert call("GET", "/switches/{}/audience", last)["items"] == USERS[:1000]
+    assert call("PUT", "/switches/{}", first, body=switch([last]), status=409)["circle"] \
+        == [first, last, first]
+
+    preview = call("POST", "/switches/{}/preview", first, body=switch([], groups=[]))
+    assert preview["features"] == [{"name": name, "gains": 0, "losses": 20_000} for name in NAMES]
+    assert [each["loses"] for each in preview["users"]["items"]] == [NAMES] * 100
+
+    assert len(call("GET", "/retirements")["retirements"]) == 500
+    retired = call("POST", "/switches/{}/retire", first, body={"replacement": {"kind": "always_on"}})
+    assert len(retired["edited"]) == 499
+    assert call("GET", "/switches/{}", last)["audience"] == 20_000
+    call("DELETE", "/switches/{}", last, status=204)
+
+
+server = subprocess.Popen(
+    [os.environ["PROGRAM"]], env={**os.environ, "ADMIN_TOKEN": ADMIN, "APP_TOKEN": APP})
+try:
+    wait_until_up()
+    fill()
+    check_limits()
+    check_answers()
+finally:
+    server.terminate()
+    server.wait()
+    for (method, route), seconds in slowest.items():
+        print(f"{seconds:6.2f} s  {method} {route}")
