@@ -68,3 +68,17 @@ test "nothing that a switch names can be removed" {
       == [204, 204, 404]
   })
 }
+
+test "a plan can't be dropped just as a switch comes to name it" {
+  with_catalog(() => {
+    statuses = tasks.map_index(2, at => {
+      if at == 0 {
+        return try_switch("a", switch_json(plans: `["team"]`)).status()
+      }
+
+      developer().put("/plans", `{"plans":["free"]}`).status()
+    })
+
+    expect statuses == [200, 409] or statuses == [422, 200]
+  })
+}

@@ -89,6 +89,8 @@ pub fn Board.new(take switches: Switches) -> Board {
 
 // Returns the switches that have this one as a prerequisite.
 pub fn Board.dependents(self, name: Name) -> List<Name> {
+  claim every other: Name { result.has(other) == needs(@switches, other, name) }
+
   @switches.keys().filter(other => @switches[other].requires.has(name))
 }
 
@@ -100,6 +102,21 @@ pub fn Board.with_switch(self, name: Name, take switch: Switch) -> Board {
 
   claim every other: Name {
     if succeeds and other != name { identical(result.switches.get(other), @switches.get(other)) }
+  }
+
+  // An edit is only refused for a flaw that it would really cause.
+  claim if fails Flaw.circle(names) {
+    names.size >= 2 and names[0] == names[names.size - 1] and every at in 1..names.size {
+      if names[at - 1] == name {
+        switch.requires.has(names[at])
+      } else {
+        needs(@switches, names[at - 1], names[at])
+      }
+    }
+  }
+
+  claim if fails Flaw.missing(required) {
+    switch.requires.has(required) and required != name and not @switches.has(required)
   }
 
   var switches = Switches()

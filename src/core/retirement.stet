@@ -34,6 +34,7 @@ pub fn edit_for(dependent: Switch, retired: Name, replacement: Replacement) -> E
 // Returns a remaining switch as it will be after the retirement.
 fn rewritten(board: Board, name: Name, retired: Name, replacement: Replacement) -> Switch {
   proved require board.switches.has(name) and is_candidate(replacement, board, retired)
+  claim needs(board.switches, name, retired) or identical(result, board.switches[name])
   claim only_needs_earlier(result, board, name, retired)
   claim every segment: Segment {
     if says_on(replacement, board, segment) == is_on(board, retired, segment) {
@@ -73,6 +74,13 @@ pub fn retire(board: Board, name: Name, replacement: Replacement, segments: [Seg
     }
   }
 
+  // Only its dependents are edited, so only they have to be saved.
+  claim if succeeds and result is some(after) {
+    every other, switch in after.switches {
+      needs(board.switches, other, name) or identical(switch, board.switches[other])
+    }
+  }
+
   if not redundancy.can_replace(replacement, board, name, segments) { return none }
 
   var remaining = Switches()
@@ -82,6 +90,10 @@ pub fn retire(board: Board, name: Name, replacement: Replacement, segments: [Seg
     }
 
     invariant every done, switch in remaining { only_needs_earlier(switch, board, done, name) }
+    invariant every done, switch in remaining {
+      needs(board.switches, done, name) or identical(switch, board.switches[done])
+    }
+
     invariant every segment in segments { agrees(remaining, board, segment) }
 
     if other != name {
