@@ -19,3 +19,19 @@
 5. Retiring a switch in the suggested way changes no remaining feature for any user.
 6. No switch requires a switch that doesn't exist.
 7. The app's token can't change anything.
+
+## Other rules
+- A switch's or a plan's name is 1 to 100 ASCII letters, digits, `-`, `_` or `.`, and begins with a
+  letter or a digit. Case matters. A group's number is 0 or more.
+- A user's id is 1 to 255 bytes, with no slash or ASCII control character, and isn't `.` or `..`.
+- A switch has to give `plans`, `groups` and `requires`. An empty list covers nobody.
+- `"all"` includes plans and groups that are listed later. A retirement is judged by those that are
+  listed when it's made, so one that's added afterward isn't held back by the retired switch.
+- A plan or a group can't be dropped while a user has it or a switch names it.
+- Nothing is suggested for retirement until there's at least one plan and one group.
+- A switch that isn't launched yet, and so covers nobody, is suggested as `always_off`.
+- Two unrelated switches that happen to have the same audience aren't suggested.
+- Each suggestion stands alone. After retiring one switch, ask for the list again.
+- A deleted or retired switch is left out of a user's features, and asking for it gets 404.
+- A preview reserves nothing, and each of its pages is worked out afresh.
+- If `APP_TOKEN` and `ADMIN_TOKEN` are the same, that token is read-only.
