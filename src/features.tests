@@ -1,6 +1,6 @@
 import keys
 import server/scenarios { anonymous, kill, start }
-import ./scene { app, place_user, set_switch, with_catalog, with_shop }
+import ./scene { app, developer, place_user, set_switch, with_catalog, with_shop }
 
 with scenarios
 with Keys, keys.KeyChecks = scene.fake_keys()
@@ -36,5 +36,43 @@ test "nothing is said of an unknown user or switch, or to a stranger" {
     expect app().get("/users/ann/features/cart").text_at("error") == "unknown_switch"
     expect app().get("/users/zed/features").text_at("error") == "unknown_user"
     expect anonymous().get("/users/ann/features").status() == 401
+  })
+}
+
+// Anyone who is counted in an audience has to be someone whom the app can ask about.
+fn check_reachable(id: Str) {
+  user = json.object().put("id", id).put("plan", "free").put("group", 1).finish()
+  added = developer().post("/users", "\{\"users\":[{user}]}")
+  expect added.status() == if UserId.of(id) is none { 400 } else { 204 }
+  if added.status() == 204 { expect features_of(id.percent_encode()) == `{}` }
+}
+
+test "the app can ask about any user who was accepted" (ids: [UserId; 8]) {
+  with_catalog(() => {
+    for id in ids { check_reachable(id) }
+  })
+}
+
+test "the app can ask about a user whose id looks like a path" {
+  with_catalog(() => {
+    for id in [
+      `..\a`,
+      `a\..`,
+      `\`,
+      "..;",
+      ".;a",
+      "%2F",
+      "%2e%2e",
+      "%00",
+      " ",
+      ". ",
+      "a/b",
+      "..",
+      "*",
+      "\u{85}",
+      "\u{2028}",
+    ] {
+      check_reachable(id)
+    }
   })
 }

@@ -18,11 +18,13 @@ pub type Plan = Text
 
 pub type Group = Int where it >= 0
 
+// The router refuses "." and ".." between these too, as some proxies take them for a slash.
+const path_separators = ascii_set(`\;`)
+
 // An id has to be usable as one segment of a path, or the app could never ask about its user.
 fn is_user_id(text: Str) -> Bool {
   1 <= text.size <= 255
-    and text != "."
-    and text != ".."
+    and text.split_in(path_separators).all(piece => piece != "." and piece != "..")
     and text.bytes.all(byte => byte >= ' ' and byte != '/' and byte != 0x7f)
 }
 
