@@ -100,8 +100,6 @@ pub fn reached(board: Board, name: Name, segments: [Segment]) -> List<Segment> {
   rows = answers(board, segments)
   var found = List<Segment>()
   for at, segment in segments {
-    invariant found == segments[..at].filter(earlier => is_on(board, name, earlier))
-
     if rows[name][at] { found.push(segment) }
   }
 

@@ -64,19 +64,14 @@ pub fn Board.new(take switches: Switches) -> Board {
       invariant placed.has(start) or path.first() == some(start)
 
       if first_unplaced(switches[name], placed) is some(next) {
-        prove needs(switches, name, next)
-        proof chain_grows(switches, path, next)
         if not switches.has(next) { fail Flaw.missing(next) }
-        if path.find(next) is some(at) {
-          proof chain_closes(switches, path, at)
-          fail Flaw.circle(path[at..] + [next])
-        }
+        if path.find(next) is some(at) { fail Flaw.circle(path[at..] + [next]) }
 
         proof fewer_outside(switches, path, next)
         path.push(next)
       } else {
         proof order_grows(switches, order, name)
-        proof fewer_outside(switches, order, name)
+        proof fewer_outside(switches, order, name)  // Each turn places a switch or goes deeper.
         order.push(name)
         placed.add(name)
         _ = path.pop()

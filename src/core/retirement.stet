@@ -89,6 +89,7 @@ pub fn retire(board: Board, name: Name, replacement: Replacement, segments: [Seg
       remaining.has(done) == (board.switches.has(done) and done != name and not _rest.has(done))
     }
 
+    // The old order still holds, which is why the rewritten switches can't form a circle.
     invariant every done, switch in remaining { only_needs_earlier(switch, board, done, name) }
     invariant every done, switch in remaining {
       needs(board.switches, done, name) or identical(switch, board.switches[done])

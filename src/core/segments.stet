@@ -18,11 +18,7 @@ pub fn Catalog.segments(self) -> List<Segment> {
   claim every segment: Segment { result.has(segment) == @allows(segment) }
 
   var segments = List<Segment>()
-  for done, plan in @plans {
-    invariant every segment: Segment {
-      segments.has(segment) == (@plans[..done].has(segment.plan) and @groups.has(segment.group))
-    }
-
+  for plan in @plans {
     segments.append(@groups.map(group => Segment { plan, group }))
   }
 

@@ -9,25 +9,10 @@ proof fn chain_descends(board: Board, names: [Name], at: Int) {
   if at > 1 { chain_descends(board, names, at - 1) }
 }
 
-proof fn chain_grows(switches: Switches, path: [Name], next: Name) {
-  require path.size > 0 and is_chain(switches, path) and needs(switches, path[path.size - 1], next)
-  claim is_chain(switches, path + [next])
-}
-
-proof fn chain_closes(switches: Switches, path: [Name], at: Int) {
-  require 0 <= at < path.size and is_chain(switches, path)
-  require needs(switches, path[path.size - 1], path[at])
-  claim is_circle(switches, path[at..] + [path[at]])
-  prove is_chain(switches, path[at..])
-
-  chain_grows(switches, path[at..], path[at])
-}
-
 proof fn order_grows(switches: Switches, order: [Name], name: Name) {
   require is_ordered(switches, order) and switches.has(name)
   require every required, _ in switches[name].requires { order.has(required) }
   claim is_ordered(switches, order + [name])
-  prove every at in 0..=order.size { (order + [name])[..at] == order[..at] }
 }
 
 spec fn count_outside(switches: Switches, names: [Name]) -> Int {

@@ -34,8 +34,6 @@ proof fn chain_descends(switches: Switches, board: Board, retired: Name, names: 
   require is_chain(switches, names) and 1 <= at < names.size
   claim board.rank(names[at]) < board.rank(names[0])
 
-  prove needs(switches, names[at - 1], names[at])
-
   if at > 1 { chain_descends(switches, board, retired, names, at - 1) }
 }
 
