@@ -97,7 +97,8 @@ These are proved of the calculations in src/core/, for any switches:
 - A preview's totals, the plans and groups that it finds affected, and each user's gains and losses
   are exactly the difference between before and after.
 - A switch is suggested exactly when a replacement gives the same answer for every listed plan and
-  group. It can then be retired, and that changes no remaining feature for any of them.
+  group, once some are listed. It can then be retired, and that changes no remaining feature for any
+  of them.
 
 It's also proved that every route that writes needs the developer's role.
 

@@ -48,6 +48,7 @@ fn check_reachable(id: Str) {
 }
 
 test "the app can ask about any user who was accepted" (ids: [UserId; 8]) {
+  set_time_limit(120s)
   with_catalog(() => {
     for id in ids { check_reachable(id) }
   })

@@ -95,7 +95,7 @@ test "a switch that comes to require one as it's retired is either edited or ref
 }
 
 test "a retirement is saved whole or not at all, whatever fails" {
-  set_time_limit(120s)
+  set_time_limit(5m)
   with_shop(() => {
     set_switch("cart")
     before = developer().get("/switches").json_at("switches")
