@@ -19,6 +19,16 @@ pub data Tokens { app: keys.Key, admin: keys.Key }
 
 // The app's token is tried first, so it stays read-only even if both settings have the same value.
 pub fn sign_in(request: http.SignInRequest, tokens: Tokens) -> auth.SignIn<Text> {
+  // Only a caller who sent one of the tokens is known, and only the developer's outranks the app.
+  claim if result is :known(caller) {
+    if caller.role == Int(Role.app) {
+      auth.verify_key(given: request.bearer(), k: tokens.app) returned some(_)
+    } else {
+      auth.verify_key(given: request.bearer(), k: tokens.app) returned none
+        and auth.verify_key(given: request.bearer(), k: tokens.admin) returned some(_)
+    }
+  }
+
   app = auth.verify_key("APP_TOKEN", request.bearer(), tokens.app) catch e {
     return auth.key_unavailable(e)
   }

@@ -25,6 +25,15 @@ fn add_routes(edit router: http.Router<Text>) {
   // The app's token can't call a route that writes.
   claim before http.Router.adds(_, route, _) { route.entry is :staff or not route.writes }
 
+  // It can only ask what a user gets, and a stranger can only ask whether the service is up.
+  claim before http.Router.adds(_, route, _) {
+    match route.text {
+      "GET /users/:id/features" | "GET /users/:id/features/:name" => route.entry is :credential
+      "GET /healthz" => true
+      else => route.entry is :staff
+    }
+  }
+
   // Each write says what the end state should be, so repeating one does no harm.
   router.ignore_idempotency_keys()
   catalog.add_routes(edit router)

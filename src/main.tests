@@ -7,40 +7,6 @@ import ./scene { app, developer, place_user, switch_json, try_switch, with_serve
 with scenarios
 with Keys, keys.KeyChecks = scene.fake_keys()
 
-test "the app's token can only ask what a user gets" {
-  with_shop(() => {
-    before = developer().get("/switches").body
-    for route in developer_routes {
-      (method, path) = route
-      expect app().call(method, path, "").status() == 403
-      expect anonymous().call(method, path, "").status() == 401
-    }
-
-    expect developer().get("/switches").body == before
-    expect app().get("/users/ann/features").status() == 200
-  })
-}
-
-const developer_routes: List<(Text, Text)> = [
-  ("GET", "/plans"),
-  ("PUT", "/plans"),
-  ("GET", "/groups"),
-  ("PUT", "/groups"),
-  ("GET", "/users"),
-  ("POST", "/users"),
-  ("GET", "/users/ann"),
-  ("PUT", "/users/ann"),
-  ("DELETE", "/users/ann"),
-  ("GET", "/switches"),
-  ("GET", "/switches/cart"),
-  ("PUT", "/switches/cart"),
-  ("DELETE", "/switches/one-click"),
-  ("GET", "/switches/cart/audience"),
-  ("POST", "/switches/cart/preview"),
-  ("POST", "/switches/cart/retire"),
-  ("GET", "/retirements"),
-]
-
 fn rule_json(rule: Rule) -> Text {
   switch_json(
     rule.tiers.map(tiers => json.encode(tiers.map(tier => tier.name))) else `"all"`,
