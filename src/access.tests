@@ -1,5 +1,6 @@
 import server/scenarios { anonymous, served_routes }
-import ./scene { app, developer, with_shop, with_token }
+import server/two_worlds
+import ./scene { app, developer, place_user, switch_json, try_switch, with_shop, with_token }
 
 with scenarios
 with Keys, keys.KeyChecks = scene.fake_keys()
@@ -27,5 +28,22 @@ test "the app's token can only ask what a user gets, and a stranger can ask noth
 
     expect answered.sorted() == app_routes
     expect developer().get("/switches").body == before
+  })
+}
+
+// Every user gets the same features in both worlds.
+test "the app can't tell a user's plan or group, or how a switch decides, beyond what users get" {
+  set_time_limit(5m)
+  two_worlds.run(with_shop, worlds => {
+    outsiders = [app(), anonymous()]
+    _ = worlds.secretly(owner: developer(), outsiders: outsiders, () => {
+      place_user("ann", "team", 3)
+      try_switch("one-click", switch_json(`["pro"]`, "[1,2]"))
+    })
+
+    for outsider in outsiders {
+      for rest in ["", "/one-click", "/absent"] { _ = outsider.get("/users/ann/features{rest}") }
+      _ = outsider.post("/switches/cart/retire", `{"replacement":{"kind":"always_on"}}`)
+    }
   })
 }
