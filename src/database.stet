@@ -1,5 +1,18 @@
 // The tables. Every statement in the program is checked against them.
 import server/db
+import server/db_rules
+
+// A prerequisite doesn't lead back to its own dependent. The first test spares a new switch the
+// search. This is part of two steps below, so it can't be edited either.
+const closes_no_circle: Literal = """
+  not exists (select 1 from prerequisite where required = new.dependent)
+  or not exists (
+    with recursive reached (name) as (
+      select new.required
+      union
+      select next.required from reached join prerequisite next on next.dependent = reached.name)
+    select 1 from reached where reached.name = new.dependent)
+  """
 
 pub type Migrations {}
 
@@ -37,5 +50,7 @@ pub Migrations is db.Schema {
         create index prerequisite_by_required on prerequisite (required)
         """,
     ),
+    db_rules.on_insert("no_circle_is_added", "prerequisite", closes_no_circle),
+    db_rules.on_update("no_circle_is_made", "prerequisite", closes_no_circle),
   ]
 }

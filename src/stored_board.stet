@@ -38,11 +38,20 @@ pub fn save(developer: Developer, edit tx: Tx, board: Board, name: Name) {
     on_conflict: "(name) do update set plans = excluded.plans, groups = excluded.groups",
   )
 
+  // The database searches for a circle from each row that's written, so the rest are left alone.
   prerequisites = access.writable_prerequisites(developer)
-  tx.execute("delete from {prerequisites} where dependent = {name}")
-  _ = tx.insert_all(prerequisites, switch.requires.map((required, state) => {
+  tx.execute("""
+    delete from {prerequisites}
+    where dependent = {name} and required <> all({switch.requires.keys()})
+    """)
+  rows = switch.requires.map((required, state) => {
     PrerequisiteRow { dependent: name, required, must_be_on: state.is_on }
-  }))
+  })
+
+  _ = tx.insert_all(prerequisites, rows, on_conflict: """
+    (dependent, required) do update set must_be_on = excluded.must_be_on
+    where prerequisite.must_be_on <> excluded.must_be_on
+    """)
 }
 
 // A foreign key refuses this if another switch still requires it.

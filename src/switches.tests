@@ -19,6 +19,17 @@ test "a switch reads back as it was last written" {
   })
 }
 
+test "one edit can keep, flip, drop and add prerequisites, and leaves other switches' alone" {
+  with_catalog(() => {
+    for name in ["a", "b", "c", "d"] { set_switch(name) }
+    (before, after) = (`{"a":"on","b":"on","c":"off"}`, `{"a":"on","b":"off","d":"on"}`)
+    for name in ["edited", "other"] { set_switch(name, requires: before) }
+    set_switch("edited", requires: after)
+    expect developer().get("/switches/edited").json_at("requires") == after
+    expect developer().get("/switches/other").json_at("requires") == before
+  })
+}
+
 test "a switch has to say whom it covers, and can only name what exists" {
   with_catalog(() => {
     expect try_switch("a", `{"groups":"all","requires":{}}`).status() == 400

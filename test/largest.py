@@ -82,10 +82,27 @@ def check_answers():
     assert [each["loses"] for each in preview["users"]["items"]] == [NAMES] * 100
 
     assert len(call("GET", "/retirements")["retirements"]) == 500
-    retired = call("POST", "/switches/{}/retire", first, body={"replacement": {"kind": "always_on"}})
-    assert len(retired["edited"]) == 499
-    assert call("GET", "/switches/{}", last)["audience"] == 20_000
-    call("DELETE", "/switches/{}", last, status=204)
+
+
+def retire(name, **replacement):
+    return call("POST", "/switches/{}/retire", name, body={"replacement": replacement})["edited"]
+
+
+def check_edits():
+    """The database searches for a circle from each new prerequisite, and these add the most."""
+    first, last = NAMES[0], NAMES[-1]
+    call("PUT", "/switches/{}", NAMES[-2], body=switch([first] + NAMES[-100:-51]))
+
+    # The first and the last change places.
+    call("PUT", "/switches/{}", last, body=switch([]))
+    call("PUT", "/switches/{}", first, body=switch([last]))
+    edited = retire(first, kind="same_as", switch=last)
+    assert [each["requires"][last] for each in edited] == ["on"] * 498
+    call("PUT", "/switches/{}", first, body=switch(NAMES[-50:]))
+
+    assert len(retire(last, kind="always_on")) == 499
+    assert call("GET", "/switches/{}", first)["audience"] == 20_000
+    call("DELETE", "/switches/{}", first, status=204)
 
 
 server = subprocess.Popen(
@@ -95,6 +112,7 @@ try:
     fill()
     check_limits()
     check_answers()
+    check_edits()
 finally:
     server.terminate()
     server.wait()

@@ -1,0 +1,75 @@
+// These write to the tables directly, as a route with a bug or a person with psql might.
+import keys
+import sql
+import tasks
+import server/scenarios
+import server/test_db
+import ./scene { app, developer, set_switch, with_shop }
+
+with scenarios
+with Keys, keys.KeyChecks = scene.fake_keys()
+
+// Returns "saved", or why the transaction was refused.
+fn write(statements: [sql.Statement]) -> Text {
+  with db.Pool = db.new_pool(), db.Db = test_db.of_scene() {
+    db.read_committed(tx => {
+      for statement in statements { _ = tx.execute_and_count(statement) }
+    }) catch failure {
+      return "{failure}"
+    }
+  }
+
+  "saved"
+}
+
+fn link(dependent: Str, required: Str) -> sql.Statement {
+  "insert into prerequisite values ({dependent}, {required}, true)"
+}
+
+const refused_insert: Str = "it broke the rule no_circle_is_added"
+
+test "the database refuses a new prerequisite only if it closes a circle" {
+  with_shop(() => {
+    expect write([link("one-click", "old-cart")]) == "saved"  // a second path to cart
+    for name in ["a", "b"] { set_switch(name) }
+    set_switch("banner", requires: `{"one-click":"off"}`)
+
+    before = developer().get("/switches").body
+    expect write([link("a", "a")]) == refused_insert
+    expect write([link("a", "b"), link("b", "a")]) == refused_insert
+    expect write([link("cart", "old-cart")]) == refused_insert
+    expect write([link("cart", "banner")]) == refused_insert
+    expect developer().get("/switches").body == before
+    expect app().get("/users/ann/features").status() == 200
+  })
+}
+
+test "the database refuses to move either end of a prerequisite into a circle" {
+  with_shop(() => {
+    set_switch("banner", requires: `{"one-click":"off"}`)
+    refused = "it broke the rule no_circle_is_made"
+    expect write(["update prerequisite set dependent = 'cart' where dependent = 'banner'"])
+      == refused
+    expect write(["update prerequisite set required = 'banner' where dependent = 'one-click'"])
+      == refused
+    expect write(["update prerequisite set required = 'banner' where dependent = 'old-cart'"])
+      == "saved"
+  })
+}
+
+test "two writers that aren't serializable can't close a circle between them" {
+  set_time_limit(120s)
+  with_shop(() => {
+    set_switch("a")
+    set_switch("b", requires: `{"a":"on"}`)
+
+    // The new rows have no switch in common, and each is checked well before its commit.
+    links = [("cart", "b"), ("a", "one-click")]
+    outcomes = simulate(only: [], () => tasks.map(links, ((dependent, required)) => {
+      write([link(dependent, required), "set constraints all immediate", "select 1", "select 1"])
+    }))
+
+    expect outcomes.sorted() == [refused_insert, "saved"]
+    expect app().get("/users/ann/features").status() == 200
+  })
+}
