@@ -8,3 +8,6 @@ limits src/main.stet
   // One file says which rows a statement can reach. Plain SQL can reach any (stet doc POSTGRES).
   only src/access may use server/tables
   nobody may use db.unchecked
+
+  // Switches are only saved from a board, which has no circle.
+  only src/stored_board may use src/access.writable_switches, src/access.writable_prerequisites

@@ -52,5 +52,27 @@ pub Migrations is db.Schema {
     ),
     db_rules.on_insert("no_circle_is_added", "prerequisite", closes_no_circle),
     db_rules.on_update("no_circle_is_made", "prerequisite", closes_no_circle),
+
+    // Those rules only see later writes, so this checks the rows that were already saved. The names
+    // go to Postgres's log, and the server's has only the name of the step.
+    db.step(
+      "check_for_saved_circles",
+      """
+        do $$
+        declare names text;
+        begin
+          with recursive leads (dependent, required) as (
+            select dependent, required from prerequisite
+            union
+            select leads.dependent, next.required
+            from leads join prerequisite next on next.dependent = leads.required)
+          select string_agg(dependent, ', ' order by dependent) into names
+          from leads where dependent = required;
+          if names is not null then
+            raise exception 'these switches are in a circle: %', names;
+          end if;
+        end $$
+        """,
+    ),
   ]
 }

@@ -4,6 +4,7 @@ import sql
 import tasks
 import server/scenarios
 import server/test_db
+import ./main
 import ./scene { app, developer, set_switch, with_shop }
 
 with scenarios
@@ -71,5 +72,42 @@ test "two writers that aren't serializable can't close a circle between them" {
 
     expect outcomes.sorted() == [refused_insert, "saved"]
     expect app().get("/users/ann/features").status() == 200
+  })
+}
+
+// Runs `scene` on a database from before the rules, with the server not yet started.
+fn with_old_rows(prerequisites: Sql, scene: fn()) {
+  switches: Sql = "insert into switch (name) values ('a'), ('b'), ('c')"
+  test_db.run(
+    main.main,
+    Migrations.steps[..5],
+    autostart: false,
+    inserts: [switches, prerequisites],
+    scene,
+  )
+}
+
+fn upgrade() {
+  scenarios.start([])
+  expect scenarios.becomes_true(1m, () => app().get("/healthz").end is :status(200))
+}
+
+test "an upgrade keeps the saved prerequisites" {
+  with_old_rows("insert into prerequisite values ('a', 'b', true), ('b', 'c', false)", () => {
+    upgrade()
+    expect developer().get("/switches/b").json_at("requires") == `{"c":"off"}`
+  })
+}
+
+test "an upgrade stops at a saved circle, until it's broken" {
+  rows: Sql = "insert into prerequisite values ('a', 'b', true), ('b', 'c', true), ('c', 'b', true)"
+  with_old_rows(rows, () => {
+    stopped = scenarios.run_command("")
+    expect stopped.exit_code == 2
+    expect stopped.stderr.contains("step check_for_saved_circles was rejected with P0001")
+
+    expect write(["delete from prerequisite where dependent = 'c'"]) == "saved"
+    upgrade()
+    expect developer().get("/switches").int_at("switches.size") == 3
   })
 }
