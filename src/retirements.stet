@@ -8,7 +8,7 @@ import ./access { Developer }
 import ./catalog
 import ./core/names { Name }
 import ./core/redundancy { Replacement }
-import ./core/retirement { Edit }
+import ./core/retirement { Suggestion }
 import ./stored_board
 import ./switches { NamedSwitch }
 
@@ -17,22 +17,12 @@ pub fn add_routes(edit router: http.Router<Text>) {
   router.change("POST /switches/:name/retire", retire)
 }
 
-data Suggestion is Json { name: Name, replacement: Replacement, edits: Map<Name, Edit> }
 data Suggestions is Json { retirements: List<Suggestion> }
 
 fn list_suggestions(_: Developer, edit tx: Tx, request: http.Request) -> Suggestions {
   board = stored_board.load(edit tx)
   segments = catalog.load(edit tx).segments()
-  found = request.compute(() => redundancy.suggestions(board, segments))
-  retirements = found.map((name, replacement) => {
-    edits = Map.of(board.dependents(name), dependent => {
-      (dependent, retirement.edit_for(board.switches[dependent], name, replacement))
-    })
-
-    Suggestion { name, replacement, edits }
-  })
-
-  Suggestions { retirements }
+  Suggestions { retirements: request.compute(() => retirement.suggest(board, segments)) }
 }
 
 // The caller says what their app now uses in the switch's place, since a suggestion can go stale.

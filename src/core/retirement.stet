@@ -4,7 +4,7 @@ part proofs/retirement
 import json { Json }
 import ./audience { covers, is_on }
 import ./board { Board, is_chain, is_circle, needs, prerequisites_come_first }
-import ./names { Name }
+import ./names { Group, Name, Plan }
 import ./redundancy { Replacement, is_candidate, replaces, says_on }
 import ./segments { Segment }
 import ./switch { State, Switch, Switches }
@@ -15,8 +15,28 @@ pub data Condition { switch: Name, state: State }
 pub type Edit = drop_prerequisite | require_instead(Condition) | cover_no_plans
 pub Edit is Json { tag = :member("kind") }
 
+// The edit for each switch that requires the retired one.
+pub type Edits = Map<Name, Edit>
+
+// What an edit tells a person to do, as README.md puts it.
+pub spec fn follows(after: Switch, before: Switch, retired: Name, shown: Edit) -> Bool {
+  every plan: Plan {
+    after.plans.has(plan) == (before.plans.has(plan) and shown is not :cover_no_plans)
+  }
+    and every group: Group { after.groups.has(group) == before.groups.has(group) }
+    and every other: Name {
+      if other == retired {
+        not after.requires.has(other)
+      } else if shown is :require_instead(condition) and other == condition.switch {
+        after.requires.get(other) == some(condition.state)
+      } else {
+        after.requires.get(other) == before.requires.get(other)
+      }
+    }
+}
+
 // If the dependent's conditions can never be met, it has to stay off once one of them is dropped.
-pub fn edit_for(dependent: Switch, retired: Name, replacement: Replacement) -> Edit {
+fn edit_for(dependent: Switch, retired: Name, replacement: Replacement) -> Edit {
   require dependent.requires.has(retired)
 
   state = dependent.requires[retired]
@@ -31,10 +51,107 @@ pub fn edit_for(dependent: Switch, retired: Name, replacement: Replacement) -> E
   if existing == condition.state { :drop_prerequisite } else { :cover_no_plans }
 }
 
+pub spec fn are_suggested(
+  edits: Edits,
+  board: Board,
+  retired: Name,
+  replacement: Replacement,
+) -> Bool {
+  every name: Name {
+    if needs(board.switches, name, retired) {
+      edits.get(name) == some(edit_for(board.switches[name], retired, replacement))
+    } else {
+      not edits.has(name)
+    }
+  }
+}
+
+fn edits_for(board: Board, retired: Name, replacement: Replacement) -> Edits {
+  claim are_suggested(result, board, retired, replacement)
+
+  var edits = Edits()
+  for name, switch in board.switches {
+    if switch.requires.has(retired) { edits[name] = edit_for(switch, retired, replacement) }
+  }
+
+  edits
+}
+
+pub data Suggestion is Json { name: Name, replacement: Replacement, edits: Edits }
+
+pub spec fn Suggestion.is_for(self, board: Board, segments: [Segment]) -> Bool {
+  replaces(@replacement, board, @name, segments)
+    and are_suggested(@edits, board, @name, @replacement)
+}
+
+// Returns each switch that decides nothing, with the way to retire it.
+pub fn suggest(board: Board, segments: [Segment]) -> List<Suggestion> {
+  claim every shown in result { shown.is_for(board, segments) }
+  claim every name: Name {
+    every replacement: Replacement {
+      if replaces(replacement, board, name, segments) {
+        any shown in result { shown.name == name }
+      }
+    }
+  }
+
+  var shown = List<Suggestion>()
+  for name, replacement in redundancy.suggestions(board, segments) {
+    shown.push(Suggestion { name, replacement, edits: edits_for(board, name, replacement) })
+  }
+
+  shown
+}
+
+// Someone who follows a suggestion by hand makes its edits one at a time, and then deletes the
+// switch. No feature changes at any point on the way, whatever their order.
+pub proof fn editing_by_hand_changes_nothing(
+  shown: Suggestion,
+  before: Board,
+  after: Board,
+  segments: [Segment],
+) {
+  require shown.is_for(before, segments)
+  require every name, switch in after.switches {
+    before.switches.get(name) is some(was)
+      and (identical(switch, was)
+        or (shown.edits.has(name) and follows(switch, was, shown.name, shown.edits[name])))
+  }
+
+  claim every name, _ in after.switches {
+    every segment in segments { is_on(after, name, segment) == is_on(before, name, segment) }
+  }
+
+  prove every name, switch in after.switches {
+    every segment in segments {
+      is_met(switch, before, segment) == is_on(before, name, segment)
+    }
+  } by {
+    if not identical(switch, before.switches[name]) {
+      edit_keeps_answers(switch, before, name, shown.name, shown.replacement)
+    }
+  }
+
+  prove every name, _ in after.switches {
+    every segment in segments { is_on(after, name, segment) == is_on(before, name, segment) }
+  } by {
+    all_answers_stay(after, before, name)
+  }
+}
+
 // Returns a remaining switch as it will be after the retirement.
 fn rewritten(board: Board, name: Name, retired: Name, replacement: Replacement) -> Switch {
   proved require board.switches.has(name) and is_candidate(replacement, board, retired)
   claim needs(board.switches, name, retired) or identical(result, board.switches[name])
+  claim if needs(board.switches, name, retired) {
+    follows(
+      result,
+      board.switches[name],
+      retired,
+      edit_for(board.switches[name], retired, replacement),
+    )
+  }
+
   claim only_needs_earlier(result, board, name, retired)
   claim every segment: Segment {
     if says_on(replacement, board, segment) == is_on(board, retired, segment) {
@@ -81,6 +198,14 @@ pub fn retire(board: Board, name: Name, replacement: Replacement, segments: [Seg
     }
   }
 
+  // They're edited just as the suggestion shows.
+  claim if succeeds and result is some(after) {
+    every other, shown in edits_for(board, name, replacement) {
+      after.switches.has(other)
+        and follows(after.switches[other], board.switches[other], name, shown)
+    }
+  }
+
   if not redundancy.can_replace(replacement, board, name, segments) { return none }
 
   var remaining = Switches()
@@ -93,6 +218,17 @@ pub fn retire(board: Board, name: Name, replacement: Replacement, segments: [Seg
     invariant every done, switch in remaining { only_needs_earlier(switch, board, done, name) }
     invariant every done, switch in remaining {
       needs(board.switches, done, name) or identical(switch, board.switches[done])
+    }
+
+    invariant every done, switch in remaining {
+      if needs(board.switches, done, name) {
+        follows(
+          switch,
+          board.switches[done],
+          name,
+          edit_for(board.switches[done], name, replacement),
+        )
+      }
     }
 
     invariant every segment in segments { agrees(remaining, board, segment) }

@@ -70,3 +70,26 @@ proof fn all_answers_stay(after: Board, before: Board, name: Name) {
     answer_stays(after, before, name, segment)
   }
 }
+
+proof fn edit_keeps_answers(
+  edited: Switch,
+  board: Board,
+  name: Name,
+  retired: Name,
+  replacement: Replacement,
+) {
+  require needs(board.switches, name, retired) and is_candidate(replacement, board, retired)
+  require follows(
+    edited,
+    board.switches[name],
+    retired,
+    edit_for(board.switches[name], retired, replacement),
+  )
+  claim every segment: Segment {
+    if says_on(replacement, board, segment) == is_on(board, retired, segment) {
+      is_met(edited, board, segment) == is_on(board, name, segment)
+    }
+  }
+
+  all_prerequisites_come_first(board)
+}
