@@ -1,7 +1,10 @@
 // These tests cover the whole service. Each module's own routes are tested beside it.
 import json
 import server/scenarios { Reply, anonymous }
-import ./model { Cohort, Label, Member, Model, Rule, Tier, every_member }
+import ./model {
+  Advice, Cohort, Label, Member, Model, Rule, Substitute, Tier, every_member, every_substitute,
+  label_of,
+}
 import ./scene { app, developer, place_user, switch_json, try_switch, with_server, with_shop }
 
 with scenarios
@@ -17,10 +20,6 @@ fn rule_json(rule: Rule) -> Text {
   )
 }
 
-fn label_of(text: Str) -> Label {
-  Label.from_name(text) else panic("it's not one of the labels")
-}
-
 fn list_at<T: json.Json + Owned>(reply: Reply, path: Str) -> List<T> {
   json.decode<List<T>>(reply.json_at(path)) catch _ { panic("it's not that kind of list") }
 }
@@ -30,16 +29,21 @@ fn texts_at(reply: Reply, path: Str, member: Str) -> List<Text> {
   List.filled_by(reply.int_at("{path}.size"), at => reply.text_at("{path}.{at}.{member}"))
 }
 
-// The rule that the server now has.
-fn stored_rule(label: Label) -> Rule {
-  reply = developer().get("/switches/{label.name}")
+fn rule_at(reply: Reply, path: Str) -> Rule {
   var rule = Rule { tiers: none, cohorts: none, needs: Map() }
-  if reply.json_at("plans") != `"all"` {
-    rule.tiers = Set.of(Tier.all.filter(tier => list_at<Text>(reply, "plans").has(tier.name)))
+  if reply.json_at("{path}.plans") != `"all"` {
+    plans = list_at<Text>(reply, "{path}.plans")
+    rule.tiers = Set.of(Tier.all.filter(tier => plans.has(tier.name)))
   }
 
-  if reply.json_at("groups") != `"all"` { rule.cohorts = Set.of(list_at<Cohort>(reply, "groups")) }
-  requires = json.decode<Map<Text, Text>>(reply.json_at("requires")) catch _ { panic("not a map") }
+  if reply.json_at("{path}.groups") != `"all"` {
+    rule.cohorts = Set.of(list_at<Cohort>(reply, "{path}.groups"))
+  }
+
+  requires = json.decode<Map<Text, Text>>(reply.json_at("{path}.requires")) catch _ {
+    panic("not a map")
+  }
+
   for name, state in requires { rule.needs[label_of(name)] = state == "on" }
 
   rule
@@ -97,17 +101,74 @@ fn edit_switch(edit model: Model, label: Label, rule: Rule) {
   model = after
 }
 
-fn retire_switch(edit model: Model, label: Label) {
-  listed = developer().get("/retirements")
-  at = texts_at(listed, "retirements", "name").find(label.name) else return
-  body = "\{\"replacement\":{listed.json_at("retirements.{at}.replacement")}}"
-  expect developer().post("/switches/{label.name}/retire", body).status() == 200
+fn all_advice() -> List<Advice> {
+  list_at<Advice>(developer().get("/retirements"), "retirements")
+}
 
+fn ask_to_retire(label: Label, substitute: Substitute) -> Reply {
+  body = json.object().put("replacement", substitute).finish()
+  developer().post("/switches/{label.name}/retire", body)
+}
+
+// Tries every wrong replacement, and then a right one, which needn't be the one that's suggested.
+fn try_replacements(edit model: Model, label: Label) {
+  if not model.rules.has(label) {
+    expect ask_to_retire(label, :always_off).status() == 404
+    return
+  }
+
+  for wrong in every_substitute().filter(each => not model.can_use(each, label)) {
+    refused = ask_to_retire(label, wrong)
+    expect refused.status() == 409 and refused.text_at("error") == "not_replaceable"
+  }
+
+  right = every_substitute().filter(each => model.can_use(each, label))
+  retired = ask_to_retire(label, right.last() else return)
   before = copy model
   model.rules.swap_remove(label)
-  for other, edit rule in model.rules { rule = stored_rule(other) }
-  for member in every_member {
-    expect model.rules.all((other, _) => model.gets(member, other) == before.gets(member, other))
+  for edited, rule in edited_rules(retired) { model.rules[edited] = rule }
+
+  expect not model.is_required(label) and model.keeps_features_of(before)
+}
+
+fn edited_rules(retired: Reply) -> Map<Label, Rule> {
+  expect retired.status() == 200
+  Map.of_pairs(List.filled_by(retired.int_at("edited.size"), at => {
+    (label_of(retired.text_at("edited.{at}.name")), rule_at(retired, "edited.{at}"))
+  }))
+}
+
+type Way = by_request | by_hand
+
+// The model makes the edits that were shown, and the service has to end up the same.
+fn follow(edit model: Model, advice: Advice, way: Way) {
+  (before, after) = (copy model, model.after_following(advice))
+  expect after.keeps_features_of(before)
+
+  edited = after.rules.filter((label, _) => advice.edits.has(label.name))
+  match way {
+    :by_request => expect edited_rules(ask_to_retire(advice.name, advice.replacement)) == edited
+    :by_hand => {
+      for label, rule in edited {
+        edit_switch(edit model, label, rule)
+        expect model.rules[label] == rule and model.keeps_features_of(before)
+      }
+
+      expect developer().delete("/switches/{advice.name.name}").status() == 204
+    }
+  }
+
+  model = after
+}
+
+fn check_advice(model: Model) {
+  shown = all_advice()
+  expect shown.map(advice => advice.name)
+    == Label.all.filter(label => model.rules.has(label) and model.decides_nothing(label))
+  for advice in shown {
+    after = model.after_following(advice)
+    expect model.can_use(advice.replacement, advice.name)
+    expect not after.is_required(advice.name) and after.keeps_features_of(model)
   }
 }
 
@@ -123,20 +184,21 @@ fn check_answers(model: Model) {
   for at, label in labels {
     told =
       Label.all.filter(id => model.members.get(id) is some(member) and model.gets(member, label))
+    expect listed.text_at("switches.{at}.name") == label.name
+    expect rule_at(listed, "switches.{at}") == model.rules[label]
     expect listed.int_at("switches.{at}.audience") == told.size
     audience = developer().get("/switches/{label.name}/audience")
     expect texts_at(audience, "items", "id").map(id => label_of(id)) == told
   }
 
-  suggested = texts_at(developer().get("/retirements"), "retirements", "name")
-  expect suggested.map(name => label_of(name))
-    == labels.filter(label => model.decides_nothing(label))
+  check_advice(model)
 }
 
 type Action =
   | set_switch(Label, Rule)
   | delete(Label)
-  | retire(Label)
+  | retire(Label, Way)
+  | replace(Label)
   | place(Label, Member)
   | forget(Label)
 
@@ -161,7 +223,11 @@ fn take_action(edit model: Model, action: Action) {
       expect developer().delete("/switches/{label.name}").status() == expected
       if expected == 204 { model.rules.swap_remove(label) }
     }
-    :retire(label) => retire_switch(edit model, label)
+    :retire(label, way) => {
+      shown = all_advice()
+      if not shown.is_empty() { follow(edit model, shown[Int(label) % shown.size], way) }
+    }
+    :replace(label) => try_replacements(edit model, label)
     :place(id, member) => {
       place_user(id.name, member.tier.name, member.cohort)
       model.members[id] = member
@@ -173,14 +239,21 @@ fn take_action(edit model: Model, action: Action) {
   }
 }
 
+// Lists two plans and two groups, and puts a user in each pair of them.
+fn first_model() -> Model {
+  expect developer().put("/plans", `{"plans":["free","pro"]}`).status() == 200
+  expect developer().put("/groups", `{"groups":[1,2]}`).status() == 200
+
+  var model = Model {}
+  for at, label in Label.all { take_action(edit model, :place(label, every_member[at])) }
+
+  model
+}
+
 test "the service agrees with a plain model" (first_rules: [Rule; 4], actions: Actions) {
   set_time_limit(5m)
   with_server(() => {
-    expect developer().put("/plans", `{"plans":["free","pro"]}`).status() == 200
-    expect developer().put("/groups", `{"groups":[1,2]}`).status() == 200
-
-    var model = Model {}
-    for at, label in Label.all { take_action(edit model, :place(label, every_member[at])) }
+    var model = first_model()
     for at, label in Label.all { take_action(edit model, :set_switch(label, first_rules[at])) }
     check_answers(model)
 
@@ -188,5 +261,38 @@ test "the service agrees with a plain model" (first_rules: [Rule; 4], actions: A
       take_action(edit model, action)
       check_answers(model)
     }
+  })
+}
+
+fn needing(needs: [(Label, Bool)]) -> Rule {
+  Rule { tiers: none, cohorts: none, needs: Map.of_pairs(needs) }
+}
+
+// Generated switches seldom line up like these: b is retired, and c and d both require it.
+test "each kind of replacement and edit agrees with the model, by request and by hand" {
+  set_time_limit(5m)
+  way = each(Way.all)
+  retired = each(
+    needing([]),
+    Rule { ..needing([]), tiers: Set<Tier>() },
+    needing([(:a, true)]),
+    needing([(:a, false)]),
+  )
+
+  wanted = each(true, false)
+  with_server(() => {
+    var model = first_model()
+    edit_switch(edit model, :a, Rule { ..needing([]), tiers: Set.of([Tier.pro]) })
+    edit_switch(edit model, :b, retired)
+    edit_switch(edit model, :c, needing([(:b, wanted)]))
+    edit_switch(edit model, :d, needing([(:a, true), (:b, wanted)]))
+
+    shown = all_advice()
+    follow(
+      edit model,
+      shown.first_where(advice => advice.name is :b) else panic("b decides nothing"),
+      way,
+    )
+    check_answers(model)
   })
 }

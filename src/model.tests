@@ -1,8 +1,13 @@
 // A slow, plain version of the service, written from SPEC.md. It uses nothing of the real one's.
+import json { Json }
 
 pub type Label = a | b | c | d
 pub type Tier = free | pro
 pub type Cohort = Int where 1 <= it <= 2
+
+pub fn label_of(text: Str) -> Label {
+  Label.from_name(text) else panic("it's not one of the labels")
+}
 
 pub data Member { tier: Tier, cohort: Cohort }
 
@@ -37,4 +42,59 @@ pub fn Model.decides_nothing(self, label: Label) -> Bool {
     or @rules[label].needs.any((other, wanted) => {
       every_member.all(member => @gets(member, label) == (@gets(member, other) == wanted))
     })
+}
+
+// A suggestion, as README.md describes it to someone who retires a switch by hand.
+pub data Advice is Json { name: Label, replacement: Substitute, edits: Map<Text, Step> }
+pub data Other { switch: Label }
+pub type Substitute = always_on | always_off | same_as(Other) | opposite_of(Other)
+pub Substitute is Json { tag = :member("kind") }
+
+pub type Wanted = on | off
+pub data Need { switch: Label, state: Wanted }
+pub type Step = drop_prerequisite | require_instead(Need) | cover_no_plans
+pub Step is Json { tag = :member("kind") }
+
+pub fn every_substitute() -> List<Substitute> {
+  var all: List<Substitute> = [:always_on, :always_off]
+  for switch in Label.all {
+    all.extend([:same_as(Other { switch }), :opposite_of(Other { switch })])
+  }
+
+  all
+}
+
+pub fn Model.can_use(self, substitute: Substitute, label: Label) -> Bool {
+  needs = @rules[label].needs
+  every_member.all(member => {
+    gets = @gets(member, label)
+    match substitute {
+      :always_on => gets
+      :always_off => not gets
+      :same_as(other) => needs.has(other.switch) and gets == @gets(member, other.switch)
+      :opposite_of(other) => needs.has(other.switch) and gets != @gets(member, other.switch)
+    }
+  })
+}
+
+pub fn Model.after_following(self, advice: Advice) -> Model {
+  var after = copy self
+  for name, step in advice.edits {
+    edit rule = after.rules[label_of(name)]
+    expect rule.needs.swap_remove(advice.name) is not none
+    match step {
+      :drop_prerequisite => {}
+      :require_instead(need) => rule.needs[need.switch] = need.state is :on
+      :cover_no_plans => rule.tiers = Set<Tier>()
+    }
+  }
+
+  after.rules.swap_remove(advice.name)
+  after
+}
+
+pub fn Model.keeps_features_of(self, before: Model) -> Bool {
+  every_member.all(member => {
+    @rules.all((label, _) => @gets(member, label) == before.gets(member, label))
+  })
 }
