@@ -1,9 +1,9 @@
 // These tests cover the whole service. Each module's own routes are tested beside it.
 import json
+import sim
 import server/scenarios { Reply, anonymous }
 import ./model {
-  Advice, Cohort, Label, Member, Model, Rule, Substitute, Tier, every_member, every_substitute,
-  label_of,
+  Advice, Cohort, Label, Member, Model, Rule, Substitute, Tier, every_substitute, label_of,
 }
 import ./scene { app, developer, place_user, switch_json, try_switch, with_server, with_shop }
 
@@ -24,9 +24,42 @@ fn list_at<T: json.Json + Owned>(reply: Reply, path: Str) -> List<T> {
   json.decode<List<T>>(reply.json_at(path)) catch _ { panic("it's not that kind of list") }
 }
 
-// Returns one member of each object in a list.
-fn texts_at(reply: Reply, path: Str, member: Str) -> List<Text> {
-  List.filled_by(reply.int_at("{path}.size"), at => reply.text_at("{path}.{at}.{member}"))
+data Listing<T> { items: List<T>, next: Text? }
+Listing<T: json.Json> is json.Json
+
+// Reads a list to its end, in pages of a random size. `ask` returns the page's JSON for a query
+// string.
+fn all_pages<T: json.Json + Owned + Copy>(ask: fn(Str) -> Text) -> List<T> {
+  limit = 1 + Sim.below(3)
+  var items = List<T>(), query = "?limit={limit}"
+  loop {
+    page = json.decode<Listing<T>>(ask(query)) catch _ { panic("it's not a page") }
+    items.extend(page.items)
+    expect page.items.size <= limit and items.size <= Label.all.size
+
+    next = page.next else return items
+    expect page.items.size == limit
+    query = "?limit={limit}&after={next}"
+  }
+}
+
+data Person is json.Json { id: Label, plan: Tier, group: Cohort }
+
+data Affected is json.Json {
+  id: Label,
+  plan: Tier,
+  group: Cohort,
+  gains: List<Label>,
+  loses: List<Label>,
+}
+
+fn people(members: Map<Label, Member>) -> List<Person> {
+  members.map((id, member) => Person { id, plan: member.tier, group: member.cohort })
+}
+
+fn check_people(path: Str, members: Map<Label, Member>) {
+  expect all_pages<Person>(query => developer().get("{path}{query}").body)
+    == people(members).sorted_by(person => Int(person.id))
 }
 
 fn rule_at(reply: Reply, path: Str) -> Rule {
@@ -49,22 +82,25 @@ fn rule_at(reply: Reply, path: Str) -> Rule {
   rule
 }
 
-fn check_preview(shown: Reply, before: Model, after: Model) {
-  var affected = 0
+fn check_preview(ask: fn(Str) -> Reply, before: Model, after: Model) {
+  var affected = List<Affected>()
   for id in Label.all {
     member = before.members.get(id) else continue
     gains = Label.all.filter(label => after.gets(member, label) and not before.gets(member, label))
     loses = Label.all.filter(label => before.gets(member, label) and not after.gets(member, label))
     if gains.is_empty() and loses.is_empty() { continue }
 
-    expect shown.text_at("users.items.{affected}.id") == id.name
-    expect list_at<Text>(shown, "users.items.{affected}.gains").map(name => label_of(name)) == gains
-    expect list_at<Text>(shown, "users.items.{affected}.loses").map(name => label_of(name)) == loses
-    affected += 1
+    affected.push(Affected { id, plan: member.tier, group: member.cohort, gains, loses })
   }
 
-  expect shown.int_at("users.items.size") == affected
+  expect affected == all_pages<Affected>(query => {
+    shown = ask(query)
+    check_totals(shown, before, after)
+    shown.json_at("users")
+  })
+}
 
+fn check_totals(shown: Reply, before: Model, after: Model) {
   var changed = 0
   for label in Label.all {
     gains =
@@ -81,23 +117,86 @@ fn check_preview(shown: Reply, before: Model, after: Model) {
   expect shown.int_at("features.size") == changed
 }
 
+fn ask_for_preview(label: Label, rule: Rule, query: Str = "") -> Reply {
+  developer().post("/switches/{label.name}/preview{query}", rule_json(rule))
+}
+
+// Most generated changes name something unknown, or drop something that's in use. So once one has
+// been refused for that, this and the functions like it try again without that part.
 fn edit_switch(edit model: Model, label: Label, rule: Rule) {
   var after = copy model
   after.rules[label] = rule
-  shown = developer().post("/switches/{label.name}/preview", rule_json(rule))
-  saved = try_switch(label.name, rule_json(rule))
-  expect shown.status() == saved.status()
-
-  if after.leads(label, label) {
-    circle = list_at<Text>(saved, "circle").map(name => label_of(name))
-    expect saved.status() == 409 and circle.size >= 2
-    expect circle.first() == label and circle.last() == label
-    for at in 1..circle.size { expect after.rules[circle[at - 1]].needs.has(circle[at]) }
+  (unknown, is_circle) = (after.unknown_name(), after.leads(label, label))
+  if unknown is none and not is_circle {
+    check_preview(query => ask_for_preview(label, rule, query), model, after)
+    expect try_switch(label.name, rule_json(rule)).status() == 200
+    model = after
     return
   }
 
-  expect saved.status() == 200
-  check_preview(shown, model, after)
+  shown = ask_for_preview(label, rule)
+  refused = try_switch(label.name, rule_json(rule))
+  expect shown.status() == refused.status() and shown.body == refused.body
+
+  // An edit with both a circle and an unknown prerequisite is refused for whichever is found first.
+  has_both = is_circle and unknown == "unknown_prerequisite"
+  if unknown is none or (has_both and refused.status() == 409) {
+    circle = list_at<Label>(refused, "circle")
+    expect refused.status() == 409 and circle.size >= 2
+    expect circle.first() == label and circle.last() == label
+    for at in 1..circle.size { expect after.rules[circle[at - 1]].needs.has(circle[at]) }
+  } else {
+    expect refused.status() == 422 and unknown == refused.text_at("error")
+  }
+
+  if unknown is not none { edit_switch(edit model, label, model.known_part_of(rule)) }
+}
+
+fn set_tiers(edit model: Model, tiers: Set<Tier>) {
+  reply = developer().put("/plans", json.object().put("plans", tiers.keys()).finish())
+  in_use = model.used_tiers().difference(tiers)
+  if not in_use.is_empty() {
+    expect reply.status() == 409 and Set.of(list_at<Tier>(reply, "plans")) == in_use
+    check_catalog(model)
+    return set_tiers(edit model, tiers.union(in_use))
+  }
+
+  expect reply.status() == 200
+  model.tiers = tiers
+}
+
+fn set_cohorts(edit model: Model, cohorts: Set<Cohort>) {
+  reply = developer().put("/groups", json.object().put("groups", cohorts.keys()).finish())
+  in_use = model.used_cohorts().difference(cohorts)
+  if not in_use.is_empty() {
+    expect reply.status() == 409 and Set.of(list_at<Cohort>(reply, "groups")) == in_use
+    check_catalog(model)
+    return set_cohorts(edit model, cohorts.union(in_use))
+  }
+
+  expect reply.status() == 200
+  model.cohorts = cohorts
+}
+
+fn place_one(edit model: Model, id: Label, member: Member) {
+  body = json.object().put("plan", member.tier).put("group", member.cohort).finish()
+  is_listed = model.every_member().has(member)
+  expect developer().put("/users/{id.name}", body).status() == if is_listed { 200 } else { 422 }
+  if is_listed { model.members[id] = member }
+}
+
+fn place_batch(edit model: Model, batch: Map<Label, Member>) {
+  reply = developer().post("/users", json.object().put("users", people(batch)).finish())
+  var after = copy model
+  for id, member in batch { after.members[id] = member }
+
+  if after.unknown_name() is some(code) {
+    expect reply.status() == 422 and reply.text_at("error") == code
+    check_people("/users", model.members)
+    return place_batch(edit model, batch.filter((_, member) => after.every_member().has(member)))
+  }
+
+  expect reply.status() == 204
   model = after
 }
 
@@ -172,7 +271,16 @@ fn check_advice(model: Model) {
   }
 }
 
+fn check_catalog(model: Model) {
+  expect list_at<Tier>(developer().get("/plans"), "plans")
+    == Tier.all.filter(tier => model.tiers.has(tier))
+  expect list_at<Cohort>(developer().get("/groups"), "groups") == model.cohorts.keys().sorted()
+}
+
 fn check_answers(model: Model) {
+  check_catalog(model)
+  check_people("/users", model.members)
+
   labels = Label.all.filter(label => model.rules.has(label))
   for id, member in model.members {
     expected = Map.of(labels, label => (label.name, model.gets(member, label)))
@@ -182,13 +290,11 @@ fn check_answers(model: Model) {
   listed = developer().get("/switches")
   expect listed.int_at("switches.size") == labels.size
   for at, label in labels {
-    told =
-      Label.all.filter(id => model.members.get(id) is some(member) and model.gets(member, label))
+    told = model.members.filter((_, member) => model.gets(member, label))
     expect listed.text_at("switches.{at}.name") == label.name
     expect rule_at(listed, "switches.{at}") == model.rules[label]
     expect listed.int_at("switches.{at}.audience") == told.size
-    audience = developer().get("/switches/{label.name}/audience")
-    expect texts_at(audience, "items", "id").map(id => label_of(id)) == told
+    check_people("/switches/{label.name}/audience", told)
   }
 
   check_advice(model)
@@ -200,17 +306,16 @@ type Action =
   | retire(Label, Way)
   | replace(Label)
   | place(Label, Member)
+  | place_batch(Map<Label, Member>)
   | forget(Label)
+  | set_tiers(Set<Tier>)
+  | set_cohorts(Set<Cohort>)
 
 type Actions = List<Action> where it.size <= 10
 
 fn take_action(edit model: Model, action: Action) {
   match action {
-    :set_switch(label, rule) => {
-      // An unknown prerequisite has its own test, and here would refuse most edits.
-      needs = rule.needs.filter((other, _) => model.rules.has(other))
-      edit_switch(edit model, label, Rule { ..copy rule, needs })
-    }
+    :set_switch(label, rule) => edit_switch(edit model, label, rule)
     :delete(label) => {
       expected = if not model.rules.has(label) {
         404
@@ -228,10 +333,10 @@ fn take_action(edit model: Model, action: Action) {
       if not shown.is_empty() { follow(edit model, shown[Int(label) % shown.size], way) }
     }
     :replace(label) => try_replacements(edit model, label)
-    :place(id, member) => {
-      place_user(id.name, member.tier.name, member.cohort)
-      model.members[id] = member
-    }
+    :set_tiers(tiers) => set_tiers(edit model, tiers)
+    :set_cohorts(cohorts) => set_cohorts(edit model, cohorts)
+    :place(id, member) => place_one(edit model, id, member)
+    :place_batch(batch) => place_batch(edit model, batch)
     :forget(id) => {
       expected = if model.members.swap_remove(id) is none { 404 } else { 204 }
       expect developer().delete("/users/{id.name}").status() == expected
@@ -241,11 +346,11 @@ fn take_action(edit model: Model, action: Action) {
 
 // Lists two plans and two groups, and puts a user in each pair of them.
 fn first_model() -> Model {
-  expect developer().put("/plans", `{"plans":["free","pro"]}`).status() == 200
-  expect developer().put("/groups", `{"groups":[1,2]}`).status() == 200
-
   var model = Model {}
-  for at, label in Label.all { take_action(edit model, :place(label, every_member[at])) }
+  set_tiers(edit model, Set.of([Tier.free, :pro]))
+  set_cohorts(edit model, Set.of([1, 2]))
+  members = model.every_member()
+  for at, label in Label.all { place_one(edit model, label, members[at]) }
 
   model
 }

@@ -2,8 +2,11 @@
 import json { Json }
 
 pub type Label = a | b | c | d
-pub type Tier = free | pro
-pub type Cohort = Int where 1 <= it <= 2
+pub type Tier = free | pro | team
+pub type Cohort = Int where 1 <= it <= 3
+
+pub Label is Json
+pub Tier is Json
 
 pub fn label_of(text: Str) -> Label {
   Label.from_name(text) else panic("it's not one of the labels")
@@ -11,13 +14,53 @@ pub fn label_of(text: Str) -> Label {
 
 pub data Member { tier: Tier, cohort: Cohort }
 
-pub const every_member: List<Member> =
-  Tier.all.flat_map(tier => { [Member { tier, cohort: 1 }, Member { tier, cohort: 2 }] })
-
 // A list that's none covers all.
 pub data Rule { tiers: Set<Tier>?, cohorts: Set<Cohort>?, needs: Map<Label, Bool> }
 
-pub data Model { rules: Map<Label, Rule> = Map(), members: Map<Label, Member> = Map() }
+pub data Model {
+  tiers: Set<Tier> = Set(),
+  cohorts: Set<Cohort> = Set(),
+  rules: Map<Label, Rule> = Map(),
+  members: Map<Label, Member> = Map(),
+}
+
+// Everyone who could sign up.
+pub fn Model.every_member(self) -> List<Member> {
+  @tiers.keys().flat_map(tier => @cohorts.map(cohort => Member { tier, cohort }))
+}
+
+pub fn Model.used_tiers(self) -> Set<Tier> {
+  var used = Set.of(@members.map((_, member) => member.tier))
+  for _, rule in @rules { used.add_all(rule.tiers else continue) }
+
+  used
+}
+
+pub fn Model.used_cohorts(self) -> Set<Cohort> {
+  var used = Set.of(@members.map((_, member) => member.cohort))
+  for _, rule in @rules { used.add_all(rule.cohorts else continue) }
+
+  used
+}
+
+// The refusal for a change that would leave things like this, if they name what doesn't exist.
+pub fn Model.unknown_name(self) -> Text? {
+  if not @tiers.has_all(@used_tiers()) { return "unknown_plan" }
+  if not @cohorts.has_all(@used_cohorts()) { return "unknown_group" }
+  if Label.all.any(label => @is_required(label) and not @rules.has(label)) {
+    return "unknown_prerequisite"
+  }
+
+  none
+}
+
+pub fn Model.known_part_of(self, rule: Rule) -> Rule {
+  Rule {
+    tiers: rule.tiers.map(tiers => tiers.intersection(@tiers)),
+    cohorts: rule.cohorts.map(cohorts => cohorts.intersection(@cohorts)),
+    needs: rule.needs.filter((other, _) => @rules.has(other)),
+  }
+}
 
 pub fn Model.gets(self, member: Member, label: Label) -> Bool {
   rule = @rules.get(label) else return false
@@ -37,6 +80,8 @@ pub fn Model.is_required(self, label: Label) -> Bool {
 }
 
 pub fn Model.decides_nothing(self, label: Label) -> Bool {
+  every_member = @every_member()
+  if every_member.is_empty() { return false }
   every_member.all(member => @gets(member, label))
     or every_member.all(member => not @gets(member, label))
     or @rules[label].needs.any((other, wanted) => {
@@ -66,7 +111,7 @@ pub fn every_substitute() -> List<Substitute> {
 
 pub fn Model.can_use(self, substitute: Substitute, label: Label) -> Bool {
   needs = @rules[label].needs
-  every_member.all(member => {
+  not @every_member().is_empty() and @every_member().all(member => {
     gets = @gets(member, label)
     match substitute {
       :always_on => gets
@@ -94,7 +139,7 @@ pub fn Model.after_following(self, advice: Advice) -> Model {
 }
 
 pub fn Model.keeps_features_of(self, before: Model) -> Bool {
-  every_member.all(member => {
+  @every_member().all(member => {
     @rules.all((label, _) => @gets(member, label) == before.gets(member, label))
   })
 }
