@@ -1,6 +1,11 @@
+import json
+import server/access_test { Customer }
+import server/request_search
 import server/scenarios { anonymous, served_routes }
 import server/two_worlds
-import ./scene { app, developer, place_user, switch_json, try_switch, with_shop, with_token }
+import ./scene {
+  app, developer, place_user, set_switch, switch_json, try_switch, with_shop, with_token,
+}
 
 with scenarios
 with Keys, keys.KeyChecks = scene.fake_keys()
@@ -46,4 +51,21 @@ test "the app can't tell a user's plan or group, or how a switch decides, beyond
       _ = outsider.post("/switches/cart/retire", `{"replacement":{"kind":"always_on"}}`)
     }
   })
+}
+
+fn set_up(name: Str) -> Customer {
+  place_user(name, "free", 2)
+  set_switch(name)
+  set_switch("{name}-extra", requires: json.object().put(name, "on").finish())
+  retired = developer().post("/switches/{name}/retire", `{"replacement":{"kind":"always_on"}}`)
+  expect retired.status() == 200
+  Customer { people: [developer(), app()] }
+}
+
+// All 128 of the search's seeds take eight minutes.
+type FewSeeds = u8 where it < 4
+
+test "no generated request panics or breaks a rule of the database" (seed: FewSeeds) {
+  set_time_limit(5m)
+  request_search.run(with_shop, seed, set_up, requests: 200)
 }

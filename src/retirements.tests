@@ -94,6 +94,32 @@ test "a switch that comes to require one as it's retired is either edited or ref
   })
 }
 
+// Without the edits, or with only some of them, Bo would get old-cart.
+test "whoever asks during a retirement sees all of it or none" {
+  set_time_limit(5m)
+  delay = each(0..8)
+  with_shop(() => {
+    set_switch("cart")
+    paths = ["/users/bo/features", "/switches"]
+    before = paths.map(path => developer().get(path).body)
+
+    // A slow database spreads out the statements, so that the commit falls between two reads.
+    scenarios.set_peer("sql", :slow(10ms))
+    seen = tasks.map_index(7, at => {
+      if at == 6 { return send_retirement("cart", always_on) }
+
+      _ = tasks.sleep(5ms * (delay * 3 + at / 2))
+      developer().get(paths[at % 2])
+    })
+
+    expect seen[6].status() == 200
+    after = paths.map(path => developer().get(path).body)
+    for at, reply in seen[..6] {
+      expect reply.body == before[at % 2] or reply.body == after[at % 2]
+    }
+  })
+}
+
 test "a retirement is saved whole or not at all, whatever fails" {
   set_time_limit(5m)
   with_shop(() => {

@@ -59,3 +59,18 @@ test "a batch is saved whole or not at all, and users are listed in pages" {
     expect developer().get("/users?after={first.text_at("next")}").json_at("items") == "[{bo}]"
   })
 }
+
+test "a list can go on after any user's id" (ids: [UserId; 4]) {
+  set_time_limit(120s)
+  with_catalog(() => {
+    expected = Set.of(ids[..] + [`"`.repeat(255), "~"]).keys().sorted()
+    for id in expected { place_user(id.percent_encode(), "free", 1) }
+
+    var query = ""
+    for id in expected {
+      page = developer().get("/users?limit=1{query}")
+      expect page.text_at("items.0.id") == id
+      if id != expected.last() { query = "&after={page.text_at("next")}" }
+    }
+  })
+}
