@@ -34,6 +34,11 @@ fn add_routes(edit router: http.Router<Text>) {
     }
   }
 
+  // A preview changes nothing.
+  claim before http.Router.adds(_, route, _) {
+    if route.text == "POST /switches/:name/preview" { not route.writes }
+  }
+
   // Each write says what the end state should be, so repeating one does no harm.
   router.ignore_idempotency_keys()
   catalog.add_routes(edit router)

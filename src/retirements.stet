@@ -6,9 +6,11 @@ import server/http
 import server/verbs { Verbs }
 import ./access { Developer }
 import ./catalog
+import ./core/audience { is_on }
 import ./core/names { Name }
-import ./core/redundancy { Replacement }
+import ./core/redundancy { Replacement, says_on }
 import ./core/retirement { Suggestion }
+import ./core/segments { Segment }
 import ./stored_board
 import ./switches { NamedSwitch }
 
@@ -30,6 +32,20 @@ data Retirement is Json { replacement: Replacement }
 data Retired is Json { edited: List<NamedSwitch> }
 
 fn retire(developer: Developer, edit tx: Tx, name: Name, wanted: Retirement) -> Retired {
+  // It only deletes the switch that was named, and only if the replacement is right for the whole
+  // catalog.
+  claim before stored_board.delete(_, _, deleted) {
+    deleted == name and any stored_board.load returned board {
+      any catalog.load returned listed {
+        every segment: Segment {
+          if listed.allows(segment) {
+            says_on(wanted.replacement, board, segment) == is_on(board, name, segment)
+          }
+        }
+      }
+    }
+  }
+
   before = stored_board.load(edit tx)
   switches.require_switch(before, name)
   segments = catalog.load(edit tx).segments()
