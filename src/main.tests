@@ -311,7 +311,8 @@ type Action =
   | set_tiers(Set<Tier>)
   | set_cohorts(Set<Cohort>)
 
-type Actions = List<Action> where it.size <= 10
+// A generated List would usually be too short to change the catalog and then use it.
+type Actions = [Action; 12]
 
 fn take_action(edit model: Model, action: Action) {
   match action {
@@ -355,10 +356,19 @@ fn first_model() -> Model {
   model
 }
 
-test "the service agrees with a plain model" (first_rules: [Rule; 4], actions: Actions) {
+test "the service agrees with a plain model" (
+  has_spares: Bool,
+  first_rules: [Rule; 4],
+  actions: Actions,
+) {
   set_time_limit(5m)
   with_server(() => {
     var model = first_model()
+    if has_spares {  // a plan and a group that no user has
+      set_tiers(edit model, Set.of(Tier.all))
+      set_cohorts(edit model, Set.of([1, 2, 3]))
+    }
+
     for at, label in Label.all { take_action(edit model, :set_switch(label, first_rules[at])) }
     check_answers(model)
 

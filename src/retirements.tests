@@ -94,29 +94,23 @@ test "a switch that comes to require one as it's retired is either edited or ref
   })
 }
 
-// Without the edits, or with only some of them, Bo would get old-cart.
+// Bo would get old-cart if the switches were read before the commit, and the prerequisites after.
 test "whoever asks during a retirement sees all of it or none" {
-  set_time_limit(5m)
-  delay = each(0..8)
+  set_time_limit(120s)
+  path = each("/users/bo/features", "/switches")
   with_shop(() => {
     set_switch("cart")
-    paths = ["/users/bo/features", "/switches"]
-    before = paths.map(path => developer().get(path).body)
+    before = developer().get(path).body
 
-    // A slow database spreads out the statements, so that the commit falls between two reads.
+    // Requests begin more often than a statement takes, so the commit falls in the midst of some.
     scenarios.set_peer("sql", :slow(10ms))
-    seen = tasks.map_index(7, at => {
-      if at == 6 { return send_retirement("cart", always_on) }
-
-      _ = tasks.sleep(5ms * (delay * 3 + at / 2))
-      developer().get(paths[at % 2])
+    var replies = tasks.map_index(60, at => {
+      _ = tasks.sleep(5ms * at)
+      if at == 10 { send_retirement("cart", always_on) } else { developer().get(path) }
     })
 
-    expect seen[6].status() == 200
-    after = paths.map(path => developer().get(path).body)
-    for at, reply in seen[..6] {
-      expect reply.body == before[at % 2] or reply.body == after[at % 2]
-    }
+    expect replies.remove(10).status() == 200
+    expect Set.of(replies.map(reply => reply.body)) == Set.of([before, developer().get(path).body])
   })
 }
 
