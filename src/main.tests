@@ -314,6 +314,10 @@ type Action =
 // A generated List would usually be too short to change the catalog and then use it.
 type Actions = [Action; 12]
 
+// Generated actions seldom leave a plan or a group that only a switch uses, or an empty catalog.
+const last_actions: List<Action> =
+  Label.all.map(id => Action.forget(id)) + [Action.set_tiers(Set()), :set_cohorts(Set())]
+
 fn take_action(edit model: Model, action: Action) {
   match action {
     :set_switch(label, rule) => edit_switch(edit model, label, rule)
@@ -372,7 +376,7 @@ test "the service agrees with a plain model" (
     for at, label in Label.all { take_action(edit model, :set_switch(label, first_rules[at])) }
     check_answers(model)
 
-    for action in actions {
+    for action in actions[..] + last_actions {
       take_action(edit model, action)
       check_answers(model)
     }
