@@ -15,10 +15,12 @@
    prerequisites is on or off for me as required.
 2. A feature's audience count equals the number of users who would be told it is on.
 3. Circular prerequisites are refused with the circle shown, and nothing else is called a circle.
+   No circle is ever saved.
 4. A preview names exactly who would gain or lose each feature, and changes nothing.
-5. Retiring a switch in the suggested way changes no remaining feature for any user.
+5. Retiring a switch in the suggested way changes no remaining feature for any user, whether the
+   service makes the edits that it shows or I make them by hand.
 6. No switch requires a switch that doesn't exist.
-7. The app's token can't change anything.
+7. The app's token can only ask what a user gets, and can't change anything.
 
 ## Other rules
 - A switch's or a plan's name is 1 to 100 ASCII letters, digits, `-`, `_` or `.`, and begins with a
@@ -29,6 +31,7 @@
 - A switch has to give `plans`, `groups` and `requires`. An empty list covers nobody.
 - `"all"` includes plans and groups that are listed later. A retirement is judged by those that are
   listed when it's made, so one that's added afterward isn't held back by the retired switch.
+- An edit that has both a circle and an unknown name may be refused for either.
 - A plan or a group can't be dropped while a user has it or a switch names it.
 - Nothing is suggested for retirement until there's at least one plan and one group.
 - A switch that isn't launched yet, and so covers nobody, is suggested as `always_off`.
@@ -37,3 +40,5 @@
 - A deleted or retired switch is left out of a user's features, and asking for it gets 404.
 - A preview reserves nothing, and each of its pages is worked out afresh.
 - If `APP_TOKEN` and `ADMIN_TOKEN` are the same, that token is read-only.
+- If an older database already has a circle, the server stops at the step `check_for_saved_circles`,
+  and Postgres's error names the switches. Delete one of the circle's rows from `prerequisite`.

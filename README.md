@@ -99,11 +99,32 @@ These are proved of the calculations in src/core/, for any switches:
 - A switch is suggested exactly when a replacement gives the same answer for every listed plan and
   group, once some are listed. It can then be retired, and that changes no remaining feature for any
   of them.
+- The edits that a suggestion shows are the ones that retiring makes. Making them by hand, in any
+  order, changes no feature for those plans and groups at any point on the way. That each such `PUT`
+  is accepted is only tested.
 
-It's also proved that every route that writes needs the developer's role.
+These are proved of the routes:
+- Every route needs the developer's role, except `/healthz` and the two that say what a user gets,
+  which need either token. That covers routes that are added later. None of those three writes, and
+  nor does a preview.
+- A caller only gets the developer's role with a token that matches `ADMIN_TOKEN` and not
+  `APP_TOKEN`, and the app's with one that matches `APP_TOKEN`. Reading those settings, and the
+  server's enforcing of the roles, are only tested.
+- The app's two routes reply just as the rule says, for the user and the switches that they loaded.
+- Retiring only deletes the switch that was named, and only if the replacement gives the same answer
+  for every plan and group that was loaded.
 
-The rest is only tested: telling the two tokens apart, JSON, saving and loading, the SQL that counts
-and lists users, and the routes that join those to the calculations. The tests compare the whole
-service with a plain model on generated edits, race edits against each other, interrupt a
-retirement with crashes and lost replies, and run the built program at all of its limits. At run
-time, the database refuses a prerequisite, or a user's plan or group, that doesn't exist.
+These aren't proved of the saved rows, but the database checks them at each commit, whoever writes:
+- No prerequisites form a circle. Rows from before that check are searched once, on upgrading.
+- Each prerequisite, and each user's plan and group, exists.
+
+The rest is only tested: JSON, saving and loading, the SQL that counts and lists users, keeping the
+plans and groups that switches name, and how the other routes join those to the calculations.
+- The whole service is compared with a plain model, on generated changes to switches, users, plans
+  and groups. The model reads every page, tries wrong replacements, and follows the edits that are
+  shown, both by request and by hand.
+- Two services whose users get the same features for different reasons have to give the app, and a
+  stranger, the same replies.
+- Other tests race edits and reads, write circles straight to the tables, interrupt a retirement
+  with crashes and lost replies, search for a request that gets a 500, and run the built program at
+  all of its limits.
