@@ -1,44 +1,12 @@
 #!/usr/bin/env python3
 """Fills the built program to every limit, and checks each route's answer at that size."""
-import json
-import os
-import subprocess
-import time
-import urllib.error
-import urllib.request
+from service import APP, call, running
 
-ADMIN, APP = "the-developer-token-for-this-test", "the-app-token-for-this-test"
 PLANS = [f"p{n:02}".ljust(100, "x") for n in range(20)]
 GROUPS = [2**63 - 1000 + n for n in range(1000)]
 NAMES = [f"s{n:03}".ljust(100, "x") for n in range(500)]
 USERS = [{"id": f"u{p:02}-{g:03}".ljust(255, "x"), "plan": plan, "group": group}
          for p, plan in enumerate(PLANS) for g, group in enumerate(GROUPS)]
-slowest = {}
-
-
-def call(method, route, *names, body=None, token=ADMIN, status=200):
-    request = urllib.request.Request(
-        os.environ["URL"] + route.format(*names), method=method,
-        data=None if body is None else json.dumps(body).encode(),
-        headers={"Authorization": f"Bearer {token}", "Content-Type": "application/json"})
-    began = time.monotonic()
-    try:
-        reply = urllib.request.urlopen(request, timeout=60)
-    except urllib.error.HTTPError as refusal:
-        reply = refusal
-    text = reply.read()
-    assert reply.status == status, (method, route, reply.status, text[:300])
-    slowest[method, route] = max(slowest.get((method, route), 0), time.monotonic() - began)
-    return json.loads(text) if text else None
-
-
-def wait_until_up():
-    for _ in range(300):
-        try:
-            return urllib.request.urlopen(os.environ["URL"] + "/healthz", timeout=5)
-        except OSError:
-            time.sleep(0.1)
-    raise SystemExit("the server didn't start")
 
 
 def switch(requires, groups=GROUPS):
@@ -105,16 +73,8 @@ def check_edits():
     call("DELETE", "/switches/{}", first, status=204)
 
 
-server = subprocess.Popen(
-    [os.environ["PROGRAM"]], env={**os.environ, "ADMIN_TOKEN": ADMIN, "APP_TOKEN": APP})
-try:
-    wait_until_up()
+with running():
     fill()
     check_limits()
     check_answers()
     check_edits()
-finally:
-    server.terminate()
-    server.wait()
-    for (method, route), seconds in slowest.items():
-        print(f"{seconds:6.2f} s  {method} {route}")
