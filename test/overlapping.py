@@ -1,5 +1,6 @@
 #!/usr/bin/env python3
 """Sends overlapping writes at once. A scene can't, since its statements run one at a time."""
+import random
 from concurrent.futures import ThreadPoolExecutor
 from pathlib import Path
 
@@ -7,6 +8,9 @@ from service import call, running
 
 LOG = Path("server.log")
 DEADLOCK = "40P01"
+PLANS = [f"p{n:02}" for n in range(20)]
+GROUPS = list(range(1000))
+draw = random.Random(1)
 
 
 def at_once(method, route, bodies, status=200):
@@ -15,9 +19,40 @@ def at_once(method, route, bodies, status=200):
     assert DEADLOCK not in LOG.read_text(), f"{method} {route} deadlocked"
 
 
+def overlapping_lists(items):
+    """Each has at least half of the items, in an order of its own."""
+    sizes = [draw.randint(len(items) // 2, len(items)) for _ in range(draw.randint(2, 6))]
+    return [draw.sample(items, size) for size in sizes]
+
+
+def check_drawn_lists(name, items):
+    for _ in range(30):
+        call("PUT", f"/{name}", body={name: draw.sample(items, draw.randint(0, 2))})
+        lists = overlapping_lists(items)
+        at_once("PUT", f"/{name}", [{name: each} for each in lists])
+        assert call("GET", f"/{name}")[name] in [sorted(each) for each in lists]
+
+
+def check_drawn_batches():
+    for _ in range(30):
+        # A user's group says which batch saved them last.
+        batches = dict(enumerate(overlapping_lists([f"u{n:03}" for n in range(1000)])))
+        at_once("POST", "/users", status=204, bodies=[
+            {"users": [{"id": user, "plan": "free", "group": group} for user in ids]}
+            for group, ids in batches.items()])
+
+        # Peel off a batch that's whole, as the last one saved must be, until none is left.
+        saved = {user["id"]: user["group"] for user in call("GET", "/users")["items"]}
+        assert all(user in saved for ids in batches.values() for user in ids)
+        while batches:
+            whole = [group for group, ids in batches.items()
+                     if all(saved.get(user, group) == group for user in ids)]
+            assert whole, "no order of the batches would leave the users like this"
+            for user in batches.pop(whole[0]):
+                saved.pop(user, None)
+
+
 def check_opposite_batches():
-    call("PUT", "/plans", body={"plans": ["free"]})
-    call("PUT", "/groups", body={"groups": [1]})
     users = [{"id": f"u{n:03}", "plan": "free", "group": 1} for n in range(1000)]
     for _ in range(10):
         at_once("POST", "/users", [{"users": users}, {"users": users[::-1]}] * 2, status=204)
@@ -25,4 +60,9 @@ def check_opposite_batches():
 
 
 with LOG.open("w") as log, running(log):
+    check_drawn_lists("groups", GROUPS)
+    check_drawn_lists("plans", PLANS)
+    call("PUT", "/plans", body={"plans": ["free"]})
+    call("PUT", "/groups", body={"groups": GROUPS})
+    check_drawn_batches()
     check_opposite_batches()
