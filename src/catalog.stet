@@ -8,6 +8,7 @@ import ./access { Developer, GroupRow, PlanRow }
 import ./core/names { Group, Plan }
 import ./core/segments { Catalog }
 import ./refusals { refuse_any }
+import ./rows
 
 pub fn add_routes(edit router: http.Router<Text>) {
   router.query("GET /plans", list_plans)
@@ -59,6 +60,8 @@ fn list_plans(_: Developer, edit tx: Tx) -> Plans { Plans { plans: load_plans(ed
 
 fn list_groups(_: Developer, edit tx: Tx) -> Groups { Groups { groups: load_groups(edit tx) } }
 
+// This and `set_groups` delete last. Otherwise two writers could deadlock, each waiting to keep a
+// row that the other had deleted.
 fn set_plans(developer: Developer, edit tx: Tx, new: Plans) -> Plans {
   in_use = tx.all<Plan>("""
     select name from {access.plans()}
@@ -70,8 +73,14 @@ fn set_plans(developer: Developer, edit tx: Tx, new: Plans) -> Plans {
   refuse_any("plans", in_use, error.conflict("these plans are in use", code: "plan_in_use"))
 
   plans = access.writable_plans(developer)
+  rows.upsert(
+    edit tx,
+    plans,
+    new.plans.map(name => PlanRow { name }),
+    key: row => row.name,
+    on_conflict: "do nothing",
+  )
   tx.execute("delete from {plans} where name <> all({new.plans})")
-  _ = tx.insert_all(plans, new.plans.map(name => PlanRow { name }), on_conflict: "do nothing")
   list_plans(developer, edit tx)
 }
 
@@ -86,11 +95,13 @@ fn set_groups(developer: Developer, edit tx: Tx, new: Groups) -> Groups {
   refuse_any("groups", in_use, error.conflict("these groups are in use", code: "group_in_use"))
 
   groups = access.writable_groups(developer)
-  tx.execute("delete from {groups} where number <> all({new.groups})")
-  _ = tx.insert_all(
+  rows.upsert(
+    edit tx,
     groups,
     new.groups.map(number => GroupRow { number }),
+    key: row => row.number,
     on_conflict: "do nothing",
   )
+  tx.execute("delete from {groups} where number <> all({new.groups})")
   list_groups(developer, edit tx)
 }

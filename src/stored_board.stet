@@ -5,6 +5,7 @@ import ./access { Developer, PrerequisiteRow, SwitchRow }
 import ./core/board { Board }
 import ./core/names { Name }
 import ./core/switch { Cover, Switch, Switches }
+import ./rows
 
 fn cover_of<T: Key + Copy>(column: List<T>?) -> Cover<T> {
   if column is some(listed) { :only(Set.of(listed)) } else { :all }
@@ -32,9 +33,11 @@ pub fn load(edit tx: Tx) -> Board {
 // Saves one of the board's switches. It takes the whole board, since that can't have a circle.
 pub fn save(developer: Developer, edit tx: Tx, board: Board, name: Name) {
   switch = board.switches[name]
-  _ = tx.insert_all(
+  rows.upsert(
+    edit tx,
     access.writable_switches(developer),
     [SwitchRow { name, plans: switch.plans.listed(), groups: switch.groups.listed() }],
+    key: row => row.name,
     on_conflict: "(name) do update set plans = excluded.plans, groups = excluded.groups",
   )
 
@@ -44,14 +47,20 @@ pub fn save(developer: Developer, edit tx: Tx, board: Board, name: Name) {
     delete from {prerequisites}
     where dependent = {name} and required <> all({switch.requires.keys()})
     """)
-  rows = switch.requires.map((required, state) => {
+  wanted = switch.requires.map((required, state) => {
     PrerequisiteRow { dependent: name, required, must_be_on: state.is_on }
   })
 
-  _ = tx.insert_all(prerequisites, rows, on_conflict: """
-    (dependent, required) do update set must_be_on = excluded.must_be_on
-    where prerequisite.must_be_on <> excluded.must_be_on
-    """)
+  rows.upsert(
+    edit tx,
+    prerequisites,
+    wanted,
+    key: row => (row.dependent, row.required),
+    on_conflict: """
+      (dependent, required) do update set must_be_on = excluded.must_be_on
+      where prerequisite.must_be_on <> excluded.must_be_on
+      """,
+  )
 }
 
 // A foreign key refuses this if another switch still requires it.

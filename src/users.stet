@@ -10,6 +10,7 @@ import ./access { Developer, User }
 import ./catalog
 import ./core/names { Group, Plan, UserId }
 import ./core/segments { Headcount, Segment }
+import ./rows
 
 pub fn add_routes(edit router: http.Router<Text>) {
   router.query("GET /users", list_users)
@@ -29,10 +30,10 @@ fn list_users(_: Developer, edit tx: Tx, paging: Paging) -> Page<User> {
 // Returns a page of the users who are in any of the segments.
 pub fn page_in(edit tx: Tx, segments: [Segment], wanted: PageRequest) -> Page<User> {
   (plans, groups) = (segments.map(each => each.plan), segments.map(each => each.group))
-  rows = access.users().where(
+  members = access.users().where(
     "(app_user.plan, app_user.group_number) in (select * from unnest({plans}::text[], {groups}::bigint[]))"
   )
-  tx.page<User>(rows, "id", wanted)
+  tx.page<User>(members, "id", wanted)
 }
 
 data Tally is Row { plan: Plan, group_number: Group, users: Size }
@@ -57,9 +58,11 @@ fn show_user(_: Developer, edit tx: Tx, id: UserId) -> User { find(edit tx, id) 
 
 fn save(developer: Developer, edit tx: Tx, users: [User]) {
   catalog.require_listed(edit tx, users.map(user => user.plan), users.map(user => user.group))
-  _ = tx.insert_all(
+  rows.upsert(
+    edit tx,
     access.writable_users(developer),
     users,
+    key: user => user.id,
     on_conflict: "(id) do update set plan = excluded.plan, group_number = excluded.group_number",
   )
 }

@@ -20,14 +20,15 @@ def at_once(method, route, bodies, status=200):
 
 
 def overlapping_lists(items):
-    """Each has at least half of the items, in an order of its own."""
-    sizes = [draw.randint(len(items) // 2, len(items)) for _ in range(draw.randint(2, 6))]
-    return [draw.sample(items, size) for size in sizes]
+    """Each leaves out none, one or half of the items, and has an order of its own."""
+    size = len(items) - draw.choice([0, 1, len(items) // 2])
+    return [draw.sample(items, size) for _ in range(draw.randint(2, 6))]
 
 
 def check_drawn_lists(name, items):
     for _ in range(30):
-        call("PUT", f"/{name}", body={name: draw.sample(items, draw.randint(0, 2))})
+        listed = draw.sample(items, draw.choice([0, len(items) // 2, len(items)]))
+        call("PUT", f"/{name}", body={name: listed})
         lists = overlapping_lists(items)
         at_once("PUT", f"/{name}", [{name: each} for each in lists])
         assert call("GET", f"/{name}")[name] in [sorted(each) for each in lists]
