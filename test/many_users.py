@@ -1,6 +1,7 @@
 #!/usr/bin/env python3
 """Checks that routes stay quick with many users, where a bad query plan takes half a minute."""
 import os
+import random
 import subprocess
 
 from service import call, running, slowest
@@ -9,6 +10,7 @@ PLANS = [f"p{n:02}" for n in range(20)]
 GROUPS = list(range(1000))
 USER_COUNT = 300_000
 MAX_SECONDS = 5  # Reading every user once takes about 0.1 s.
+draw = random.Random(1)
 
 
 def psql(command, rows=None):
@@ -28,11 +30,42 @@ def load(users):
     psql("copy app_user from stdin", "".join("{}\t{}\t{}\n".format(*user) for user in users))
 
 
-with running():
-    call("PUT", "/plans", body={"plans": PLANS})
-    call("PUT", "/groups", body={"groups": GROUPS})
-    load([(f"u{n:06}", PLANS[0], GROUPS[0]) for n in range(USER_COUNT)])
-    psql("analyze app_user")
+def some_of(items):
+    return set(draw.sample(items, draw.choice([1, len(items) // 2, len(items)])))
 
-    call("PUT", "/switches/new", body={"plans": PLANS[-1:], "groups": "all", "requires": {}})
-    assert quickly("GET", "/switches/new/audience?limit=1") == {"items": []}
+
+def check_pages(users):
+    newest_plan = ({PLANS[-1]}, set(GROUPS))
+    for plans, groups in [(some_of(PLANS), some_of(GROUPS)) for _ in range(6)] + [newest_plan]:
+        switch = {"plans": sorted(plans), "groups": sorted(groups), "requires": {}}
+        audience = [user for user, plan, group in users if plan in plans and group in groups]
+        call("PUT", "/switches/saved", body=switch)
+        for limit in [1, 10, 100]:
+            listed = quickly("GET", "/switches/saved/audience?limit={}", limit)
+            preview = quickly("POST", "/switches/new/preview?limit={}", limit, body=switch)
+            for page in [listed, preview["users"]]:
+                assert [user["id"] for user in page["items"]] == audience[:limit]
+        assert quickly("GET", "/switches/saved")["audience"] == len(audience)
+    call("DELETE", "/switches/saved", status=204)
+
+
+# Each gives the plan and the group of the nth user.
+def all_together(_):
+    return PLANS[0], GROUPS[0]
+
+
+def only_the_latest_spread_out(n):
+    return all_together(n) if n < USER_COUNT - 20_000 else (PLANS[n % 20], GROUPS[n // 20 % 500])
+
+
+with running():
+    for place in [all_together, only_the_latest_spread_out]:
+        call("PUT", "/plans", body={"plans": PLANS})
+        call("PUT", "/groups", body={"groups": GROUPS})
+        users = [(f"u{n:06}", *place(n)) for n in range(USER_COUNT)]
+        load(users)
+
+        # Postgres plans by its statistics, which lag behind an import.
+        check_pages(users)
+        psql("analyze app_user")
+        check_pages(users)
