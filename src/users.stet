@@ -30,9 +30,13 @@ fn list_users(_: Developer, edit tx: Tx, paging: Paging) -> Page<User> {
 // Returns a page of the users who are in any of the segments.
 pub fn page_in(edit tx: Tx, segments: [Segment], wanted: PageRequest) -> Page<User> {
   (plans, groups) = (segments.map(each => each.plan), segments.map(each => each.group))
-  members = access.users().where(
-    "(app_user.plan, app_user.group_number) in (select * from unnest({plans}::text[], {groups}::bigint[]))"
-  )
+
+  // `is true` has Postgres look each user up in a hash table. Without it this is a join, which may
+  // compare every user with every segment.
+  members = access.users().where("""
+    ((app_user.plan, app_user.group_number)
+      in (select * from unnest({plans}::text[], {groups}::bigint[]))) is true
+    """)
   tx.page<User>(members, "id", wanted)
 }
 
