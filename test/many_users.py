@@ -49,6 +49,10 @@ def check_pages(users):
     call("DELETE", "/switches/saved", status=204)
 
 
+def check_dropping(name, used):
+    assert quickly("PUT", f"/{name}", body={name: sorted(used)})[name] == sorted(used)
+
+
 # Each gives the plan and the group of the nth user.
 def all_together(_):
     return PLANS[0], GROUPS[0]
@@ -69,3 +73,4 @@ with running():
         check_pages(users)
         psql("analyze app_user")
         check_pages(users)
+        check_dropping("groups", {group for _, _, group in users})
