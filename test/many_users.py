@@ -49,8 +49,19 @@ def check_pages(users):
     call("DELETE", "/switches/saved", status=204)
 
 
-def check_dropping(name, used):
-    assert quickly("PUT", f"/{name}", body={name: sorted(used)})[name] == sorted(used)
+def check_dropping(name, listed, used):
+    for kept in [some_of(listed) for _ in range(4)] + [set()]:
+        if used - kept:
+            refusal = quickly("PUT", f"/{name}", body={name: sorted(kept)}, status=409)
+            assert refusal[name] == sorted(used - kept)
+        for allowed in [sorted(kept | used), listed]:
+            assert quickly("PUT", f"/{name}", body={name: allowed})[name] == allowed
+
+
+def check_routes(users):
+    check_pages(users)
+    check_dropping("plans", PLANS, {plan for _, plan, _ in users})
+    check_dropping("groups", GROUPS, {group for _, _, group in users})
 
 
 # Each gives the plan and the group of the nth user.
@@ -70,7 +81,6 @@ with running():
         load(users)
 
         # Postgres plans by its statistics, which lag behind an import.
-        check_pages(users)
+        check_routes(users)
         psql("analyze app_user")
-        check_pages(users)
-        check_dropping("groups", {group for _, _, group in users})
+        check_routes(users)
