@@ -60,13 +60,16 @@ fn list_plans(_: Developer, edit tx: Tx) -> Plans { Plans { plans: load_plans(ed
 
 fn list_groups(_: Developer, edit tx: Tx) -> Groups { Groups { groups: load_groups(edit tx) } }
 
-// This and `set_groups` delete last. Otherwise two writers could deadlock, each waiting to keep a
-// row that the other had deleted.
+// This and `set_groups` look for a user with `min`, which takes one step in an index. For `exists`,
+// Postgres may read all of the users for each row that has none.
+//
+// They delete last. Otherwise two writers could deadlock, each waiting to keep a row that the other
+// had deleted.
 fn set_plans(developer: Developer, edit tx: Tx, new: Plans) -> Plans {
   in_use = tx.all<Plan>("""
     select name from {access.plans()}
     where name <> all({new.plans})
-      and (exists (select 1 from {access.users()} where app_user.plan = plan.name)
+      and (name = (select min(app_user.plan) from {access.users()} where app_user.plan >= plan.name)
         or name in (select unnest(switch.plans) from {access.switches()}))
     order by name
     """)
@@ -88,7 +91,8 @@ fn set_groups(developer: Developer, edit tx: Tx, new: Groups) -> Groups {
   in_use = tx.all<Group>("""
     select number from {access.groups()}
     where number <> all({new.groups})
-      and (exists (select 1 from {access.users()} where app_user.group_number = user_group.number)
+      and (number = (
+          select min(group_number) from {access.users()} where group_number >= user_group.number)
         or number in (select unnest(switch.groups) from {access.switches()}))
     order by number
     """)
