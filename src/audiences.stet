@@ -6,9 +6,10 @@ import server/http
 import server/verbs { Verbs }
 import ./access { Developer, User }
 import ./catalog
-import ./core/audience
+import ./core/audience { audience_size, is_on }
 import ./core/board { Board }
 import ./core/names { Name }
+import ./core/segments { Headcount, Segment }
 import ./core/switch { Switch }
 import ./stored_board
 import ./switches
@@ -27,21 +28,46 @@ fn counted(board: Board, name: Name, counts: Map<Name, Int>) -> CountedSwitch {
   CountedSwitch { name, switch: Flat(board.switches[name]), audience: counts[name] }
 }
 
-fn count(request: http.Request, edit tx: Tx, board: Board) -> Map<Name, Int> {
-  headcounts = users.headcounts(edit tx)
+fn count(request: http.Request, board: Board, headcounts: [Headcount]) -> Map<Name, Int> {
+  claim if succeeds {
+    every name, _ in board.switches {
+      result.get(name) == some(audience_size(board, name, headcounts))
+    }
+  }
+
   request.compute(() => audience.counts(board, headcounts))
 }
 
 fn list_switches(_: Developer, edit tx: Tx, request: http.Request) -> SwitchList {
+  // Each switch that was loaded is listed once, with the number of users who get its feature.
+  claim if succeeds {
+    any stored_board.load returned board {
+      any users.headcounts returned headcounts {
+        result.switches.map(shown => shown.name) == board.switches.keys()
+          and every shown in result.switches {
+            shown.audience == audience_size(board, shown.name, headcounts)
+          }
+      }
+    }
+  }
+
   board = stored_board.load(edit tx)
-  counts = count(request, edit tx, board)
+  counts = count(request, board, users.headcounts(edit tx))
   SwitchList { switches: board.switches.map((name, _) => counted(board, name, counts)) }
 }
 
 fn show_switch(_: Developer, edit tx: Tx, request: http.Request, name: Name) -> CountedSwitch {
+  claim if succeeds {
+    any stored_board.load returned board {
+      any users.headcounts returned headcounts {
+        result.name == name and result.audience == audience_size(board, name, headcounts)
+      }
+    }
+  }
+
   board = stored_board.load(edit tx)
   switches.require_switch(board, name)
-  counted(board, name, count(request, edit tx, board))
+  counted(board, name, count(request, board, users.headcounts(edit tx)))
 }
 
 fn list_audience(
@@ -51,9 +77,37 @@ fn list_audience(
   name: Name,
   paging: Paging,
 ) -> Page<User> {
+  // The page is of the users in just those listed plans and groups that get the feature.
+  claim if succeeds {
+    any users.page_in returned page { identical(result, page) }
+  }
+
+  claim before users.page_in(_, reached, _) {
+    any stored_board.load returned board {
+      any catalog.load returned listed {
+        every segment: Segment {
+          reached.has(segment) == (listed.allows(segment) and is_on(board, name, segment))
+        }
+      }
+    }
+  }
+
   board = stored_board.load(edit tx)
   switches.require_switch(board, name)
   segments = catalog.load(edit tx).segments()
-  reached = request.compute(() => audience.reached(board, name, segments))
-  users.page_in(edit tx, reached, paging.page())
+  users.page_in(edit tx, find_reached(request, board, name, segments), paging.page())
+}
+
+fn find_reached(
+  request: http.Request,
+  board: Board,
+  name: Name,
+  segments: [Segment],
+) -> List<Segment> {
+  require board.switches.has(name)
+  claim if succeeds {
+    result == segments.filter(segment => is_on(board, name, segment))
+  }
+
+  request.compute(() => audience.reached(board, name, segments))
 }

@@ -7,9 +7,10 @@ import server/verbs { Verbs }
 import ./access { Developer }
 import ./catalog
 import ./core/audience { is_on }
+import ./core/board { Board }
 import ./core/names { Name }
 import ./core/redundancy { Replacement, says_on }
-import ./core/retirement { Suggestion }
+import ./core/retirement { Suggestion, are_all_suggestions }
 import ./core/segments { Segment }
 import ./stored_board
 import ./switches { NamedSwitch }
@@ -22,9 +23,24 @@ pub fn add_routes(edit router: http.Router<Text>) {
 data Suggestions is Json { retirements: List<Suggestion> }
 
 fn list_suggestions(_: Developer, edit tx: Tx, request: http.Request) -> Suggestions {
+  // Every suggestion is right for the whole catalog, and none is left out.
+  claim if succeeds {
+    any stored_board.load returned board {
+      any catalog.load returned listed {
+        are_all_suggestions(result.retirements, board, listed.segments())
+      }
+    }
+  }
+
   board = stored_board.load(edit tx)
   segments = catalog.load(edit tx).segments()
-  Suggestions { retirements: request.compute(() => retirement.suggest(board, segments)) }
+  Suggestions { retirements: suggest(request, board, segments) }
+}
+
+fn suggest(request: http.Request, board: Board, segments: [Segment]) -> List<Suggestion> {
+  claim if succeeds { are_all_suggestions(result, board, segments) }
+
+  request.compute(() => retirement.suggest(board, segments))
 }
 
 // The caller says what their app now uses in the switch's place, since a suggestion can go stale.

@@ -84,16 +84,20 @@ pub spec fn Suggestion.is_for(self, board: Board, segments: [Segment]) -> Bool {
     and are_suggested(@edits, board, @name, @replacement)
 }
 
-// Returns each switch that decides nothing, with the way to retire it.
-pub fn suggest(board: Board, segments: [Segment]) -> List<Suggestion> {
-  claim every shown in result { shown.is_for(board, segments) }
-  claim every name: Name {
+// Each suggestion is right, and none is left out.
+pub spec fn are_all_suggestions(list: [Suggestion], board: Board, segments: [Segment]) -> Bool {
+  every shown in list { shown.is_for(board, segments) } and every name: Name {
     every replacement: Replacement {
       if replaces(replacement, board, name, segments) {
-        any shown in result { shown.name == name }
+        any shown in list { shown.name == name }
       }
     }
   }
+}
+
+// Returns each switch that decides nothing, with the way to retire it.
+pub fn suggest(board: Board, segments: [Segment]) -> List<Suggestion> {
+  claim are_all_suggestions(result, board, segments)
 
   var shown = List<Suggestion>()
   for name, replacement in redundancy.suggestions(board, segments) {
