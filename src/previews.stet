@@ -6,8 +6,11 @@ import server/owned
 import server/verbs { Verbs }
 import ./access { Developer, User }
 import ./core/board { Board }
-import ./core/comparison { Change }
+import ./core/comparison {
+  Change, Comparison, Impact, are_affected, are_impacts, turns_on, users_gaining,
+}
 import ./core/names { Group, Name, Plan, UserId }
+import ./core/segments { Headcount, Segment }
 import ./core/switch { Switch }
 import ./stored_board
 import ./switches
@@ -32,6 +35,35 @@ data UserImpact is Json {
 
 data Preview is Json { features: List<FeatureImpact>, users: Page<UserImpact> }
 
+// The features that anyone would gain or lose are listed, each with its totals.
+spec fn has_totals(
+  features: [FeatureImpact],
+  before: Board,
+  after: Board,
+  headcounts: [Headcount],
+) -> Bool {
+  every shown in features {
+    shown.gains == users_gaining(before, after, shown.name, headcounts)
+      and shown.losses == users_gaining(after, before, shown.name, headcounts)
+  }
+    and every name, _ in after.switches {
+      if users_gaining(before, after, name, headcounts) > 0
+          or users_gaining(after, before, name, headcounts) > 0 {
+        any shown in features { shown.name == name }
+      }
+    }
+}
+
+// Each of the users is shown with just the features that they would gain, and would lose.
+spec fn describes(items: [UserImpact], listed: [User], before: Board, after: Board) -> Bool {
+  items.size == listed.size and every at, user in listed {
+    items[at].id == user.id and every name: Name {
+      items[at].gains.has(name) == turns_on(before, after, name, user.segment())
+        and items[at].loses.has(name) == turns_on(after, before, name, user.segment())
+    }
+  }
+}
+
 fn preview(
   _: Developer,
   edit tx: Tx,
@@ -40,24 +72,70 @@ fn preview(
   switch: Switch,
   paging: Paging,
 ) -> Preview {
+  // The reply is the difference that this edit makes to the switches that were loaded.
+  claim if succeeds {
+    any stored_board.load returned was {
+      any switches.edited returned will_be {
+        will_be.is_edit_of(was, name, switch) and any users.headcounts returned counted {
+          has_totals(result.features, was, will_be, counted)
+            and any users.page_in(_, segments, _) returned listed {
+              are_affected(segments, was, will_be, counted)
+                and describes(result.users.items, listed.items, was, will_be)
+            }
+        }
+      }
+    }
+  }
+
   before = stored_board.load(edit tx)
   after = switches.edited(edit tx, before, name, switch)
-  headcounts = users.headcounts(edit tx)
-  compared = request.compute(() => comparison.compare(before, after, headcounts))
-  features = compared.impacts
-    .filter((_, impact) => impact.gains > 0 or impact.losses > 0)
-    .map((feature, impact) => FeatureImpact {
-      name: feature,
-      gains: impact.gains,
-      losses: impact.losses,
-    })
-
+  compared = compare(request, before, after, users.headcounts(edit tx))
   page = users.page_in(edit tx, compared.affected, paging.page())
-  items = request.compute(() => page.items.map(user => impact_on(user, before, after)))
-  Preview {
-    features: features.sorted_by(each => each.name[..]),
-    users: Page { items, next: page.next },
+  items = impacts_on(request, page.items, before, after)
+  Preview { features: changed_features(compared.impacts), users: Page { items, next: page.next } }
+}
+
+fn compare(
+  request: http.Request,
+  before: Board,
+  after: Board,
+  headcounts: [Headcount],
+) -> Comparison {
+  claim if succeeds { are_impacts(result.impacts, before, after, headcounts) }
+  claim if succeeds { are_affected(result.affected, before, after, headcounts) }
+
+  request.compute(() => comparison.compare(before, after, headcounts))
+}
+
+// Returns the features that anyone would gain or lose, in order of their names.
+fn changed_features(impacts: Map<Name, Impact>) -> List<FeatureImpact> {
+  claim every shown in result {
+    impacts.get(shown.name) is some(impact)
+      and impact.gains == shown.gains
+      and impact.losses == shown.losses
   }
+
+  claim every name, impact in impacts {
+    if impact.gains > 0 or impact.losses > 0 {
+      any shown in result { shown.name == name }
+    }
+  }
+
+  impacts
+    .filter((_, impact) => impact.gains > 0 or impact.losses > 0)
+    .map((name, impact) => FeatureImpact { name, gains: impact.gains, losses: impact.losses })
+    .sorted_by(each => each.name[..])
+}
+
+fn impacts_on(
+  request: http.Request,
+  listed: [User],
+  before: Board,
+  after: Board,
+) -> List<UserImpact> {
+  claim if succeeds { describes(result, listed, before, after) }
+
+  request.compute(() => listed.map(user => impact_on(user, before, after)))
 }
 
 fn impact_on(user: User, before: Board, after: Board) -> UserImpact {

@@ -35,6 +35,8 @@ pub fn require_switch(board: Board, name: Name) {
 
 // Returns the board as an edit would leave it, or refuses the edit.
 pub fn edited(edit tx: Tx, board: Board, name: Name, switch: Switch) -> Board {
+  claim if succeeds { result.is_edit_of(board, name, switch) }
+
   if switch.requires.size > max_prerequisites {
     fail error.new(422, "that's too many prerequisites", code: "too_many_prerequisites")
   }

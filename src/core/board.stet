@@ -89,15 +89,16 @@ pub fn Board.dependents(self, name: Name) -> List<Name> {
   @switches.keys().filter(other => @switches[other].requires.has(name))
 }
 
+// The board is `before` with one switch added or replaced.
+pub spec fn Board.is_edit_of(self, before: Board, name: Name, switch: Switch) -> Bool {
+  @switches.has(name) and identical(@switches[name], switch) and every other: Name {
+    if other != name { identical(@switches.get(other), before.switches.get(other)) }
+  }
+}
+
 // Returns the board with one switch added or replaced. A circle begins at that switch.
 pub fn Board.with_switch(self, name: Name, take switch: Switch) -> Board {
-  claim if succeeds {
-    result.switches.has(name) and identical(result.switches[name], switch)
-  }
-
-  claim every other: Name {
-    if succeeds and other != name { identical(result.switches.get(other), @switches.get(other)) }
-  }
+  claim if succeeds { result.is_edit_of(self, name, switch) }
 
   // An edit is only refused for a flaw that it would really cause.
   claim if fails Flaw.circle(names) {

@@ -1,5 +1,5 @@
 // Who gains or loses each feature when an edit turns one board into another. A switch that the edit
-// adds was off for everyone.
+// adds was off for everyone. One that it removes isn't counted, so this can't preview a deletion.
 import ./audience { Answers, is_on, is_right }
 import ./board { Board }
 import ./names { Name }
@@ -18,20 +18,37 @@ pub spec fn differs(before: Board, after: Board, segment: Segment) -> Bool {
   any name, _ in after.switches { is_on(before, name, segment) != is_on(after, name, segment) }
 }
 
+pub spec fn are_affected(
+  segments: [Segment],
+  before: Board,
+  after: Board,
+  headcounts: [Headcount],
+) -> Bool {
+  segments
+    == headcounts.map(each => each.segment).filter(segment => differs(before, after, segment))
+}
+
 // How many users gain a feature, and how many lose it.
 pub data Impact { gains: Int, losses: Int }
+
+pub spec fn are_impacts(
+  found: Map<Name, Impact>,
+  before: Board,
+  after: Board,
+  headcounts: [Headcount],
+) -> Bool {
+  every name, _ in found { after.switches.has(name) } and every name, _ in after.switches {
+    found.get(name) is some(impact)
+      and impact.gains == users_gaining(before, after, name, headcounts)
+      and impact.losses == users_gaining(after, before, name, headcounts)
+  }
+}
 
 pub data Comparison { impacts: Map<Name, Impact>, affected: List<Segment> }
 
 pub fn compare(before: Board, after: Board, headcounts: [Headcount]) -> Comparison {
-  claim every name, _ in after.switches {
-    result.impacts.get(name) is some(impact)
-      and impact.gains == users_gaining(before, after, name, headcounts)
-      and impact.losses == users_gaining(after, before, name, headcounts)
-  }
-
-  claim result.affected
-    == headcounts.map(each => each.segment).filter(segment => differs(before, after, segment))
+  claim are_impacts(result.impacts, before, after, headcounts)
+  claim are_affected(result.affected, before, after, headcounts)
 
   segments = headcounts.map(each => each.segment)
   var was = audience.answers(before, segments)
@@ -66,14 +83,11 @@ fn impacts(
 ) -> Map<Name, Impact> {
   proved require has_rows(was, after, before, headcounts.map(each => each.segment))
   proved require has_rows(will_be, after, after, headcounts.map(each => each.segment))
-  claim every name, _ in after.switches {
-    result.get(name) is some(impact)
-      and impact.gains == users_gaining(before, after, name, headcounts)
-      and impact.losses == users_gaining(after, before, name, headcounts)
-  }
+  claim are_impacts(result, before, after, headcounts)
 
   var found = Map<Name, Impact>()
   for name, _ in after.switches {
+    invariant every other, _ in found { after.switches.has(other) }
     invariant every other, _ in after.switches {
       _rest.has(other)
         or (found.get(other) is some(impact)
