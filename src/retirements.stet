@@ -7,7 +7,7 @@ import server/verbs { Verbs }
 import ./access { Developer }
 import ./catalog
 import ./core/audience { is_on }
-import ./core/board { Board }
+import ./core/board { Board, needs }
 import ./core/names { Name }
 import ./core/redundancy { Replacement, says_on }
 import ./core/retirement { Suggestion, are_all_suggestions }
@@ -62,6 +62,29 @@ fn retire(developer: Developer, edit tx: Tx, name: Name, wanted: Retirement) -> 
     }
   }
 
+  // Each switch that required it is saved first, from a board on which no feature has changed.
+  claim before stored_board.delete(_, _, _) {
+    any stored_board.load returned board {
+      every dependent: Name {
+        if needs(board.switches, dependent, name) { stored_board.save(name: dependent) returned _ }
+      }
+    }
+  }
+
+  claim before stored_board.save(_, _, saved, _) {
+    any stored_board.load returned board {
+      any catalog.load returned listed {
+        every other, _ in saved.switches {
+          other != name and every segment: Segment {
+            if listed.allows(segment) {
+              is_on(saved, other, segment) == is_on(board, other, segment)
+            }
+          }
+        }
+      }
+    }
+  }
+
   before = stored_board.load(edit tx)
   switches.require_switch(before, name)
   segments = catalog.load(edit tx).segments()
@@ -72,7 +95,11 @@ fn retire(developer: Developer, edit tx: Tx, name: Name, wanted: Retirement) -> 
   after =
     outcome else fail error.conflict("that doesn't replace this switch", code: "not_replaceable")
   dependents = before.dependents(name)
-  for dependent in dependents { stored_board.save(developer, edit tx, after, dependent) }
+  for at, dependent in dependents {
+    invariant every done in dependents[..at] { stored_board.save(name: done) returned _ }
+
+    stored_board.save(developer, edit tx, after, dependent)
+  }
 
   stored_board.delete(developer, edit tx, name)
   Retired { edited: dependents.map(dependent => switches.named(after, dependent)) }

@@ -64,6 +64,13 @@ pub fn edited(edit tx: Tx, board: Board, name: Name, switch: Switch) -> Board {
 }
 
 fn put_switch(developer: Developer, edit tx: Tx, name: Name, switch: Switch) -> NamedSwitch {
+  // What's saved is the edit that was sent, which is the one that a preview shows.
+  claim if succeeds { stored_board.save returned _ }
+  claim before stored_board.save(_, _, saved, saved_name) {
+    saved_name == name
+      and any stored_board.load returned board { saved.is_edit_of(board, name, switch) }
+  }
+
   before = stored_board.load(edit tx)
   after = edited(edit tx, before, name, switch)
   stored_board.save(developer, edit tx, after, name)
