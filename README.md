@@ -81,10 +81,13 @@ refusal has an `error` code and a `message`, and lists any `plans`, `groups` or 
 A replacement's `kind` is `always_on`, `always_off`, or `same_as` or `opposite_of` a `switch` that it
 requires. Each switch that required the retired one loses that prerequisite, and its edit says what
 else happens: nothing (`drop_prerequisite`), it requires another (`require_instead`), or its plans
-are emptied, because its conditions could never be met (`cover_no_plans`).
+are emptied, because its conditions could never be met (`cover_no_plans`). If you make
+the edits by hand, ask for the list again after each retirement, since two suggestions' edits may
+clash.
 
 The limits are 20 plans, 1,000 groups, 500 switches, 50 prerequisites for each switch, and 1,000
-users in one `POST`.
+users in one `POST`. There's no limit on users, but a count, or a page of an audience or a preview,
+may read them all.
 
 ## What's proved, and what's tested
 
@@ -95,7 +98,7 @@ These are proved of the calculations in src/core/, for any switches:
 - Switches with a circle or a missing prerequisite are never accepted. An edit is only refused as a
   circle if the one that's shown is real, and the search for one always ends.
 - A preview's totals, the plans and groups that it finds affected, and each user's gains and losses
-  are exactly the difference between before and after.
+  are exactly the difference that adding or replacing a switch makes.
 - A switch is suggested exactly when a replacement gives the same answer for every listed plan and
   group, once some are listed. It can then be retired, and that changes no remaining feature for any
   of them.
@@ -111,15 +114,21 @@ These are proved of the routes:
   `APP_TOKEN`, and the app's with one that matches `APP_TOKEN`. Reading those settings, and the
   server's enforcing of the roles, are only tested.
 - The app's two routes reply just as the rule says, for the user and the switches that they loaded.
+- The counts, the suggestions, and a preview's totals, gains and losses are those calculations'
+  answers for what was loaded. An audience or a preview asks the database for the users of just the
+  plans and groups that it reaches.
+- A preview and a `PUT` both apply the edit that was sent, and no other, to the switches that were
+  loaded.
 - Retiring only deletes the switch that was named, and only if the replacement gives the same answer
-  for every plan and group that was loaded.
+  for every plan and group that was loaded. It first saves each switch that required it, with edits
+  that change no feature for any of those.
 
 These aren't proved of the saved rows, but the database checks them at each commit, whoever writes:
 - No prerequisites form a circle. Rows from before that check are searched once, on upgrading.
 - Each prerequisite, and each user's plan and group, exists.
 
-The rest is only tested: JSON, saving and loading, the SQL that counts and lists users, keeping the
-plans and groups that switches name, and how the other routes join those to the calculations.
+The rest is only tested: JSON, saving and loading, paging, the SQL that counts and lists users,
+keeping the plans and groups that switches name, and that a valid request is answered and not refused.
 - The whole service is compared with a plain model, on generated changes to switches, users, plans
   and groups. The model reads every page, tries wrong replacements, and follows the edits that are
   shown, both by request and by hand.
@@ -128,3 +137,5 @@ plans and groups that switches name, and how the other routes join those to the 
 - Other tests race edits and reads, write circles straight to the tables, interrupt a retirement
   with crashes and lost replies, search for a request that gets a 500, and run the built program at
   all of its limits.
+- Scripts send it overlapping lists of users, plans and groups at once, which mustn't deadlock, and
+  time its routes with 300,000 users. The second needs `psql`.

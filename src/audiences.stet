@@ -28,6 +28,8 @@ fn counted(board: Board, name: Name, counts: Map<Name, Int>) -> CountedSwitch {
   CountedSwitch { name, switch: Flat(board.switches[name]), audience: counts[name] }
 }
 
+// A proof only sees through `compute` if the closure captures nothing but parameters, so each call
+// of it has a function like this.
 fn count(request: http.Request, board: Board, headcounts: [Headcount]) -> Map<Name, Int> {
   claim if succeeds {
     every name, _ in board.switches {
