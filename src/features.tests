@@ -77,3 +77,7 @@ test "the app can ask about a user whose id looks like a path" {
     }
   })
 }
+
+test "a user whose id was garbled by a wrong encoding is refused, or else can be asked about" {
+  with_catalog(() => check_reachable(each("\u{fffd}", "Jos\u{fffd}")))
+}
