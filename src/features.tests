@@ -81,3 +81,16 @@ test "the app can ask about a user whose id looks like a path" {
 test "a user whose id was garbled by a wrong encoding is refused, or else can be asked about" {
   with_catalog(() => check_reachable(each("\u{fffd}", "Jos\u{fffd}")))
 }
+
+// These blocks of Unicode have the controls, spaces, marks and look-alikes that software treats
+// specially. A generated id is seldom any one of them.
+test "a user whose id is one special character is refused, or else can be asked about" {
+  set_time_limit(120s)
+  (first, last) = each((0, 0xff), (0x2000, 0x206f), (0xfe00, 0xffff))
+  with_catalog(() => {
+    for code in first..=last {
+      char = Char.of(u32(code)) else panic("those blocks have no surrogates")
+      check_reachable("{char}")
+    }
+  })
+}
