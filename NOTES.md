@@ -32,7 +32,8 @@
 - A switch's or a plan's name is 1 to 100 ASCII letters, digits, `-`, `_` or `.`, and begins with a
   letter or a digit. Case matters. A group's number is 0 or more.
 - A user's id is 1 to 255 bytes, with no slash or ASCII control character. Neither it nor a part of
-  it between backslashes or semicolons is `.` or `..`.
+  it between backslashes or semicolons is `.` or `..`, and it isn't U+FFFD alone. A user who's
+  already saved with that last id is still listed and counted, and can only be deleted in SQL.
 - A name or an id that breaks those rules gets 400 in a body, and 400 or 404 in a path.
 - A switch has to give `plans`, `groups` and `requires`. An empty list covers nobody.
 - `"all"` includes plans and groups that are listed later.

@@ -43,7 +43,8 @@ test "nothing is said of an unknown user or switch, or to a stranger" {
 fn check_reachable(id: Str) {
   user = json.object().put("id", id).put("plan", "free").put("group", 1).finish()
   added = developer().post("/users", "\{\"users\":[{user}]}")
-  expect added.status() == if UserId.of(id) is none { 400 } else { 204 }
+  is_refused = UserId.of(id) is none or id == "\u{fffd}"
+  expect added.status() == if is_refused { 400 } else { 204 }
   if added.status() == 204 { expect features_of(id.percent_encode()) == `{}` }
 }
 

@@ -88,6 +88,10 @@ data Batch is Json { users: UserList }
 fn put_users(developer: Developer, edit tx: Tx, batch: Batch) {
   ids = Set.of(batch.users.map(user => user.id))
   error.check(ids.size == batch.users.size, "a user is listed twice", code: "repeated_user")
+
+  // The router never passes this id on, so the app couldn't ask about its user. `UserId` allows it
+  // so that a row which already has it can be read.
+  error.check(not ids.has("\u{fffd}"), "an id can't be just U+FFFD", code: "bad_request")
   save(developer, edit tx, batch.users)
 }
 

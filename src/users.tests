@@ -63,7 +63,8 @@ test "a batch is saved whole or not at all, and users are listed in pages" {
 test "a list can go on after any user's id" (ids: [UserId; 4]) {
   set_time_limit(120s)
   with_catalog(() => {
-    expected = Set.of(ids[..] + [`"`.repeat(255), "~"]).keys().sorted()
+    accepted = ids.filter(id => id != "\u{fffd}")
+    expected = Set.of(accepted + [`"`.repeat(255), "~"]).keys().sorted()
     for id in expected { place_user(id.percent_encode(), "free", 1) }
 
     var query = ""
