@@ -91,7 +91,7 @@ fn put_users(developer: Developer, edit tx: Tx, batch: Batch) {
 
   // The router never passes this id on, so the app couldn't ask about its user. `UserId` allows it
   // so that a row which already has it can be read.
-  error.check(not ids.has("\u{fffd}"), "an id can't be just U+FFFD", code: "bad_request")
+  error.check(ids.all(id => id != "\u{fffd}"), "an id can't be just U+FFFD", code: "bad_request")
   save(developer, edit tx, batch.users)
 }
 
