@@ -1,32 +1,23 @@
 # Notes
 
 ## Open questions about the spec
-- **Does "any user" include users who haven't signed up yet?** For retiring, it's taken to. A switch
-  is only suggested if it decides nothing for every listed plan and group, even those with no users
-  today. So a switch for a discontinued plan isn't suggested until that plan is taken off it.
-- **Should a retirement also hold for plans and groups that are listed later?** It's only judged by
-  those that are listed when it's made. Say that `beta` names groups 1 and 2, which are all there
-  are, and `chat` covers `"all"` and requires it. Once `beta` is retired, a new group 3 gets `chat`,
-  which it wouldn't have. The alternative is to suggest `beta` only once it says `"all"`.
-- **Is deleting a switch, or moving a user, an edit that needs a preview?** Only adding or replacing
-  a switch has one. A switch can only be deleted if none requires it, so its audience is who loses.
-- **What is the app told about a user whom the service doesn't know?** 404. An answer would tell
-  someone that a feature is on who isn't in its audience count.
-- **Do a switch's plans and groups both have to match?** They're taken to: `pro` and group 3 covers
-  the pro users in group 3, and nobody else.
-- **Who puts users in groups?** The developer. Each user has one plan and one group.
+None.
 
 ## What must always hold
-1. I get a feature exactly when its switch covers my plan and my group, and each of its
-   prerequisites is on or off for me as required.
-2. A feature's audience count equals the number of users who would be told it is on.
+1. I get a feature exactly when its switch covers me, and each of its prerequisites is on or off for
+   me as required. It covers me if it includes me, or if it covers both my plan and my group and
+   doesn't exclude me.
+2. A feature's audience count equals the number of users who would be told it is on, named or not.
 3. Circular prerequisites are refused with the circle shown, and nothing else is called a circle.
    No circle is ever saved.
-4. A preview names exactly who would gain or lose each feature, and changes nothing.
-5. Retiring a switch in the suggested way changes no remaining feature for any user, whether the
-   service makes the edits that it shows or I make them by hand.
-6. No switch requires a switch that doesn't exist.
-7. The app's token can only ask what a user gets, and can't change anything.
+4. A preview names exactly who would gain or lose each feature, named or not, and changes nothing.
+5. Retiring a switch in the suggested way changes no remaining feature for any user, named or not,
+   whether the service makes the edits that it shows or I make them by hand.
+6. No switch requires a switch that doesn't exist, or names a user who doesn't.
+7. The app's token can only ask what a user gets, and can't change anything. Its replies never show
+   who is named.
+8. An excluded user never gets that feature, and including or excluding one user never changes what
+   any other user gets.
 
 ## Other rules
 - A switch's or a plan's name is 1 to 100 ASCII letters, digits, `-`, `_` or `.`, and begins with a
@@ -35,15 +26,33 @@
   it between backslashes or semicolons is `.` or `..`, and it isn't U+FFFD alone. A user who's
   already saved with that last id is still listed and counted, and can only be deleted in SQL.
 - A name or an id that breaks those rules gets 400 in a body, and 400 or 404 in a path.
-- A switch has to give `plans`, `groups` and `requires`. An empty list covers nobody.
+- The developer gives each user one plan and one group.
+- The app gets 404 for a user whom the service doesn't know.
+- A switch has to give `plans`, `groups` and `requires`. An empty list of plans or groups covers
+  nobody but the included users.
+- A switch's `include` or `exclude` is empty if it's left out, and an id that's repeated in one
+  counts once. A reply sorts each by its bytes, as users are, and leaves out an empty one.
+- A `PUT` or a preview gets 422 if it names more than 50 users (`too_many_users`), has ids in both
+  lists (`included_and_excluded`) or ids that aren't users (`unknown_user`). The last two list them
+  all, sorted, in `users`. If several refusals apply, it may get any.
+- A user who's moved stays on their lists. One who's deleted is taken off them all, and is never
+  refused for that.
 - `"all"` includes plans and groups that are listed later.
 - An edit that has both a circle and an unknown name may be refused for either.
 - A plan or a group can't be dropped while a user has it or a switch names it.
+- A replacement has to be right for an unnamed user of every plan and group that's listed at that
+  moment, with or without users, and for each user whom any switch names, in the plan and group that
+  they then have. It promises nothing about later plans and groups.
+- Each suggestion holds for the switches as they stand, so ask again after each retirement.
+- `cover_no_plans` also empties that switch's `include`. Otherwise the edits leave both lists alone.
 - Nothing is suggested for retirement until there's at least one plan and one group.
 - A switch that isn't launched yet, and so covers nobody, is suggested as `always_off`.
 - Two unrelated switches that happen to have the same audience aren't suggested.
 - A deleted or retired switch is left out of a user's features, and asking for it gets 404.
 - A preview reserves nothing, and each of its pages is worked out afresh.
+- Deleting a switch and moving a user have no preview.
+- At all the limits, with 100,000 users and every switch naming 50 different ones, each route answers
+  within 10 seconds, and the app's lookups are about as fast as with nobody named.
 - `/healthz` doesn't ask the database, so it's 200 even while that's down.
 - If `APP_TOKEN` and `ADMIN_TOKEN` are the same, that token is read-only.
 - If an older database already has a circle, the server stops at the step `check_for_saved_circles`,
