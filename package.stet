@@ -11,6 +11,7 @@ limits src/main.stet
 
   // Switches are only saved from a board, which has no circle.
   only src/stored_board may use src/access.writable_switches, src/access.writable_prerequisites
+  only src/stored_board may use src/access.writable_named_users
 
   // A list of rows is always written in the same order, so that two writers can't deadlock over it.
   only src/rows may use db.Tx.insert_all

@@ -116,3 +116,17 @@ pub fn prerequisites() -> sql.Rows<PrerequisiteRow> { Prerequisites.readable() }
 pub fn writable_prerequisites(developer: Developer) -> sql.Writable<Prerequisites, sql.Everyone> {
   Prerequisites.whole().for_staff(developer)
 }
+
+pub type NamedUsers {}
+pub data NamedUserRow is Row { switch_name: Name, user_id: UserId, is_included: Bool }
+
+NamedUsers is tables.Unowned {
+  name = "named_user"
+  Public = NamedUserRow
+}
+
+pub fn named_users() -> sql.Rows<NamedUserRow> { NamedUsers.readable() }
+
+pub fn writable_named_users(developer: Developer) -> sql.Writable<NamedUsers, sql.Everyone> {
+  NamedUsers.whole().for_staff(developer)
+}

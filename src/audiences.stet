@@ -10,7 +10,7 @@ import ./core/audience { audience_size, is_on }
 import ./core/board { Board }
 import ./core/names { Name }
 import ./core/segments { Headcount, Segment }
-import ./core/switch { Switch }
+import ./core/switch { WrittenSwitch }
 import ./stored_board
 import ./switches
 import ./users { Paging }
@@ -21,11 +21,11 @@ pub fn add_routes(edit router: http.Router<Text>) {
   router.query("GET /switches/:name/audience", list_audience)
 }
 
-data CountedSwitch is Json { name: Name, switch: Flat<Switch>, audience: Int }
+data CountedSwitch is Json { name: Name, switch: Flat<WrittenSwitch>, audience: Int }
 data SwitchList is Json { switches: List<CountedSwitch> }
 
 fn counted(board: Board, name: Name, counts: Map<Name, Int>) -> CountedSwitch {
-  CountedSwitch { name, switch: Flat(board.switches[name]), audience: counts[name] }
+  CountedSwitch { name, switch: Flat(board.switches[name].written()), audience: counts[name] }
 }
 
 // A proof only sees through `compute` if the closure captures nothing but parameters, so each call

@@ -74,5 +74,18 @@ pub Migrations is db.Schema {
         end $$
         """,
     ),
+
+    // A row that isn't included is excluded, so nobody can be on both of a switch's lists.
+    db.step(
+      "create_named_user",
+      """
+        create table named_user (
+          switch_name text collate "C" not null references switch on delete cascade,
+          user_id text collate "C" not null references app_user on delete cascade,
+          is_included boolean not null,
+          primary key (switch_name, user_id));
+        create index named_user_by_user on named_user (user_id)
+        """,
+    ),
   ]
 }

@@ -111,3 +111,20 @@ test "an upgrade stops at a saved circle, until it's broken" {
     expect developer().get("/switches").int_at("switches.size") == 3
   })
 }
+
+test "a database from before users could be named opens with both lists empty" {
+  inserts: List<Sql> = [
+    "insert into plan values ('free')",
+    "insert into user_group values (1)",
+    "insert into app_user values ('ann', 'free', 1)",
+    "insert into switch (name) values ('a')",
+  ]
+
+  test_db.run(main.main, Migrations.steps[..8], autostart: false, inserts: inserts, () => {
+    upgrade()
+    expect developer().get("/switches/a").body
+      == `{"name":"a","plans":"all","groups":"all","requires":{},"audience":1}`
+    set_switch("a", exclude: `["ann"]`)
+    expect developer().get("/switches/a").json_at("exclude") == `["ann"]`
+  })
+}

@@ -11,7 +11,7 @@ import ./core/comparison {
 }
 import ./core/names { Group, Name, Plan, UserId }
 import ./core/segments { Headcount, Segment }
-import ./core/switch { Switch }
+import ./core/switch { WrittenSwitch }
 import ./stored_board
 import ./switches
 import ./users
@@ -69,14 +69,14 @@ fn preview(
   edit tx: Tx,
   request: http.Request,
   name: Name,
-  switch: Switch,
+  sent: WrittenSwitch,
   paging: Paging,
 ) -> Preview {
   // The reply is the difference that this edit makes to the switches that were loaded.
   claim if succeeds {
     any stored_board.load returned was {
       any switches.edited returned will_be {
-        will_be.is_edit_of(was, name, switch) and any users.headcounts returned counted {
+        will_be.is_edit_of(was, name, sent.switch()) and any users.headcounts returned counted {
           has_totals(result.features, was, will_be, counted)
             and any users.page_in(_, segments, _) returned listed {
               are_affected(segments, was, will_be, counted)
@@ -88,7 +88,7 @@ fn preview(
   }
 
   before = stored_board.load(edit tx)
-  after = switches.edited(edit tx, before, name, switch)
+  after = switches.edited(edit tx, before, name, sent.switch())
   compared = compare(request, before, after, users.headcounts(edit tx))
   page = users.page_in(edit tx, compared.affected, paging.page())
   items = impacts_on(request, page.items, before, after)

@@ -43,15 +43,31 @@ pub fn place_user(id: Str, plan: Str, group: Int) {
   expect developer().put("/users/{id}", body).status() == 200
 }
 
-// Each part is JSON.
-pub fn switch_json(plans: Str = `"all"`, groups: Str = `"all"`, requires: Str = `{}`) -> Text {
-  "\{\"plans\":{plans},\"groups\":{groups},\"requires\":{requires}}"
+// Each part is JSON. A list of users is left out unless it's given.
+pub fn switch_json(
+  plans: Str = `"all"`,
+  groups: Str = `"all"`,
+  requires: Str = `{}`,
+  include: Str = "",
+  exclude: Str = "",
+) -> Text {
+  var members = "\"plans\":{plans},\"groups\":{groups},\"requires\":{requires}"
+  if not include.is_empty() { members.add(",\"include\":{include}") }
+  if not exclude.is_empty() { members.add(",\"exclude\":{exclude}") }
+  "\{{members}}"
 }
 
 pub fn try_switch(name: Str, body: Str) -> Reply { developer().put("/switches/{name}", body) }
 
-pub fn set_switch(name: Str, plans: Str = `"all"`, groups: Str = `"all"`, requires: Str = `{}`) {
-  expect try_switch(name, switch_json(plans, groups, requires)).status() == 200
+pub fn set_switch(
+  name: Str,
+  plans: Str = `"all"`,
+  groups: Str = `"all"`,
+  requires: Str = `{}`,
+  include: Str = "",
+  exclude: Str = "",
+) {
+  expect try_switch(name, switch_json(plans, groups, requires, include, exclude)).status() == 200
 }
 
 // Runs `scene` with a new cart for paying users in groups 1 and 2, and two switches that follow it.

@@ -1,7 +1,7 @@
 // Reads and writes the rows that hold the switches.
 import error
 import server/db { Tx }
-import ./access { Developer, PrerequisiteRow, SwitchRow }
+import ./access { Developer, NamedUserRow, PrerequisiteRow, SwitchRow }
 import ./core/board { Board }
 import ./core/names { Name }
 import ./core/switch { Cover, Switch, Switches }
@@ -25,6 +25,11 @@ pub fn load(edit tx: Tx) -> Board {
   prerequisites = access.prerequisites()
   for row in tx.all<PrerequisiteRow>("select * from {prerequisites} order by dependent, required") {
     switches[row.dependent].requires[row.required] = if row.must_be_on { :on } else { :off }
+  }
+
+  for row in tx.all<NamedUserRow>("select * from {access.named_users()}") {
+    edit switch = switches[row.switch_name]
+    if row.is_included { switch.include.add(row.user_id) } else { switch.exclude.add(row.user_id) }
   }
 
   Board(switches) catch _ { fail error.other("the stored prerequisites have a circle") }
@@ -61,6 +66,26 @@ pub fn save(developer: Developer, edit tx: Tx, board: Board, name: Name) {
       where prerequisite.must_be_on <> excluded.must_be_on
       """,
   )
+  save_named_users(developer, edit tx, name, switch)
+}
+
+fn save_named_users(developer: Developer, edit tx: Tx, name: Name, switch: Switch) {
+  (table, ids) = (access.writable_named_users(developer), switch.named_users().keys())
+  rows.upsert(
+    edit tx,
+    table,
+    ids.map(id => NamedUserRow {
+      switch_name: name,
+      user_id: id,
+      is_included: switch.include.has(id),
+    }),
+    key: row => (row.switch_name, row.user_id),
+    on_conflict: """
+      (switch_name, user_id) do update set is_included = excluded.is_included
+      where named_user.is_included <> excluded.is_included
+      """,
+  )
+  tx.execute("delete from {table} where switch_name = {name} and user_id <> all({ids})")
 }
 
 // A foreign key refuses this if another switch still requires it.

@@ -9,9 +9,10 @@ import ./access { Developer }
 import ./catalog
 import ./core/board { Board }
 import ./core/names { Name }
-import ./core/switch { Switch }
+import ./core/switch { Switch, WrittenSwitch }
 import ./refusals { listing, refuse_any }
 import ./stored_board
+import ./users
 
 pub fn add_routes(edit router: http.Router<Text>) {
   router.change("PUT /switches/:name", put_switch)
@@ -20,17 +21,33 @@ pub fn add_routes(edit router: http.Router<Text>) {
 
 const max_switches = 500
 const max_prerequisites = 50
+const max_named_users = 50
 
-pub data NamedSwitch is Json { name: Name, switch: Flat<Switch> }
+pub data NamedSwitch is Json { name: Name, switch: Flat<WrittenSwitch> }
 
 pub fn named(board: Board, name: Name) -> NamedSwitch {
-  NamedSwitch { name, switch: Flat(board.switches[name]) }
+  NamedSwitch { name, switch: Flat(board.switches[name].written()) }
 }
 
 pub fn unknown() -> error.Error { error.new(404, "no such switch", code: "unknown_switch") }
 
 pub fn require_switch(board: Board, name: Name) {
   if not board.switches.has(name) { fail unknown() }
+}
+
+fn check_named_users(edit tx: Tx, switch: Switch) {
+  ids = switch.named_users()
+  users.require_reachable(ids)
+  if ids.size > max_named_users {
+    fail error.new(422, "that names too many users", code: "too_many_users")
+  }
+
+  refuse_any(
+    "users",
+    switch.include.intersection(switch.exclude).keys().sorted(),
+    error.new(422, "these users are in both lists", code: "included_and_excluded"),
+  )
+  users.require_known(edit tx, ids)
 }
 
 // Returns the board as an edit would leave it, or refuses the edit.
@@ -46,6 +63,7 @@ pub fn edited(edit tx: Tx, board: Board, name: Name, switch: Switch) -> Board {
   }
 
   catalog.require_listed(edit tx, switch.plans.listed() else [], switch.groups.listed() else [])
+  check_named_users(edit tx, switch)
   board.with_switch(name, switch) catch flaw {
     fail match flaw {
       :circle(names) => {
@@ -63,16 +81,16 @@ pub fn edited(edit tx: Tx, board: Board, name: Name, switch: Switch) -> Board {
   }
 }
 
-fn put_switch(developer: Developer, edit tx: Tx, name: Name, switch: Switch) -> NamedSwitch {
+fn put_switch(developer: Developer, edit tx: Tx, name: Name, sent: WrittenSwitch) -> NamedSwitch {
   // What's saved is the edit that was sent, which is the one that a preview shows.
   claim if succeeds { stored_board.save returned _ }
   claim before stored_board.save(_, _, saved, saved_name) {
     saved_name == name
-      and any stored_board.load returned board { saved.is_edit_of(board, name, switch) }
+      and any stored_board.load returned board { saved.is_edit_of(board, name, sent.switch()) }
   }
 
   before = stored_board.load(edit tx)
-  after = edited(edit tx, before, name, switch)
+  after = edited(edit tx, before, name, sent.switch())
   stored_board.save(developer, edit tx, after, name)
   named(after, name)
 }

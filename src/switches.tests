@@ -1,7 +1,10 @@
+import json
 import keys
 import tasks
-import server/scenarios
-import ./scene { developer, set_switch, switch_json, try_switch, with_catalog }
+import server/scenarios { Reply }
+import ./scene {
+  developer, place_user, set_switch, switch_json, try_switch, with_catalog, with_shop,
+}
 
 with scenarios
 with Keys, keys.KeyChecks = scene.fake_keys()
@@ -91,5 +94,102 @@ test "a plan can't be dropped just as a switch comes to name it" {
     })
 
     expect statuses == [200, 409] or statuses == [422, 200]
+  })
+}
+
+// What a switch that covers all and requires nothing shows of its lists, as JSON members.
+fn lists_of(name: Str) -> Text {
+  (_, rest) = developer().get("/switches/{name}").body.cut_text(`"requires":{}`)
+  (lists, _) = (rest else panic("it has prerequisites")).cut_text(`,"audience"`)
+  lists.trim_prefix(",")
+}
+
+test "a switch's lists are replaced whole, and shown sorted, without repeats or empty ones" {
+  with_shop(() => {
+    for id in ["Zed", "%C3%A9"] { place_user(id, "free", 1) }
+    set_switch("other", include: `["ann"]`, exclude: `["bo"]`)
+    saved = try_switch("a", switch_json(include: `["é","di","ann","Zed","di"]`, exclude: "[]"))
+    expect saved.body
+      == `{"name":"a","plans":"all","groups":"all","requires":{},"include":["Zed","ann","di","é"]}`
+    expect lists_of("a") == `"include":["Zed","ann","di","é"]`
+
+    set_switch("a", include: `["di"]`, exclude: `["bo","ann"]`)
+    expect lists_of("a") == `"include":["di"],"exclude":["ann","bo"]`
+    set_switch("a")
+    expect lists_of("a") == ""
+    expect lists_of("other") == `"include":["ann"],"exclude":["bo"]`
+  })
+}
+
+// Returns the refusal, which has to be the same for a preview, and to change nothing.
+fn refusal_of(body: Str) -> Reply {
+  before = developer().get("/switches").body
+  (shown, refused) = (developer().post("/switches/cart/preview", body), try_switch("cart", body))
+  expect shown.status() == refused.status() and shown.body == refused.body
+  expect developer().get("/switches").body == before
+  refused
+}
+
+test "a switch can only name users who exist, each in one list" {
+  with_shop(() => {
+    unknown = refusal_of(switch_json(include: `["zed","ann","yan"]`, exclude: `["xi","bo"]`))
+    expect unknown.status() == 422 and unknown.text_at("error") == "unknown_user"
+    expect unknown.json_at("users") == `["xi","yan","zed"]`
+
+    both = refusal_of(switch_json(include: `["di","bo","ann"]`, exclude: `["cy","di","ann"]`))
+    expect both.status() == 422 and both.text_at("error") == "included_and_excluded"
+    expect both.json_at("users") == `["ann","di"]`
+
+    for malformed in [`[""]`, `["a/b"]`, `[".."]`, `["\ufffd"]`, "[1]", `"all"`, "null"] {
+      expect refusal_of(switch_json(include: malformed)).status() == 400
+      expect refusal_of(switch_json(exclude: malformed)).status() == 400
+    }
+  })
+}
+
+test "a switch can name 50 users in its two lists together" {
+  with_shop(() => {
+    ids = List.filled_by(51, at => "u{at}")
+    for id in ids { place_user(id, "free", 1) }
+    exclude = json.encode(ids[26..] + ids[26..])
+    set_switch("cart", include: json.encode(ids[..25] + ids[..25]), exclude: exclude)
+    refused = refusal_of(switch_json(include: json.encode(copy ids[..26]), exclude: exclude))
+    expect refused.status() == 422 and refused.text_at("error") == "too_many_users"
+  })
+}
+
+test "a user stays on their lists when they're moved, and leaves them all when they're deleted" {
+  with_shop(() => {
+    set_switch("a", include: `["ann","bo"]`)
+    set_switch("b", exclude: `["ann"]`)
+    place_user("ann", "pro", 2)
+    expect lists_of("a") == `"include":["ann","bo"]` and lists_of("b") == `"exclude":["ann"]`
+
+    expect developer().delete("/users/ann").status() == 204
+    place_user("ann", "pro", 2)
+    expect lists_of("a") == `"include":["bo"]` and lists_of("b") == ""
+    expect developer().delete("/switches/a").status() == 204
+    set_switch("a")
+    expect lists_of("a") == "" and developer().get("/users/bo").status() == 200
+  })
+}
+
+test "a user who's deleted just as a switch comes to name them ends up on no list" {
+  set_time_limit(120s)
+  delay = 10ms * each(0..12)
+  with_shop(() => {
+    set_switch("a")
+    scenarios.set_peer("sql", :slow(10ms))
+    replies = tasks.map_index(2, at => {
+      _ = tasks.sleep(if at == 0 { 20ms } else { delay })
+      if at == 0 { return try_switch("a", switch_json(include: `["ann"]`)) }
+
+      developer().delete("/users/ann")
+    })
+
+    expect replies[0].status() == 200 or replies[0].text_at("error") == "unknown_user"
+    expect replies[1].status() == 204
+    place_user("ann", "free", 1)
+    expect lists_of("a") == ""
   })
 }

@@ -10,6 +10,7 @@ import ./access { Developer, User }
 import ./catalog
 import ./core/names { Group, Plan, UserId }
 import ./core/segments { Headcount, Segment }
+import ./refusals { refuse_any }
 import ./rows
 
 pub fn add_routes(edit router: http.Router<Text>) {
@@ -58,6 +59,23 @@ pub fn find(edit tx: Tx, id: UserId) -> User {
   tx.find<User>(access.users(), id) else fail error.new(404, "no such user", code: "unknown_user")
 }
 
+// The router never passes this id on, so the app couldn't ask about its user. `UserId` allows it so
+// that a row which already has it can be read.
+pub fn require_reachable(ids: Set<UserId>) {
+  error.check(ids.all(id => id != "\u{fffd}"), "an id can't be just U+FFFD", code: "bad_request")
+}
+
+pub fn require_known(edit tx: Tx, ids: Set<UserId>) {
+  if ids.is_empty() { return }
+
+  known = tx.all<UserId>("select id from {access.users()} where id = any({ids})")
+  refuse_any(
+    "users",
+    ids.difference(Set.of(known)).keys().sorted(),
+    error.new(422, "these aren't users", code: "unknown_user"),
+  )
+}
+
 fn show_user(_: Developer, edit tx: Tx, id: UserId) -> User { find(edit tx, id) }
 
 fn save(developer: Developer, edit tx: Tx, users: [User]) {
@@ -88,13 +106,11 @@ data Batch is Json { users: UserList }
 fn put_users(developer: Developer, edit tx: Tx, batch: Batch) {
   ids = Set.of(batch.users.map(user => user.id))
   error.check(ids.size == batch.users.size, "a user is listed twice", code: "repeated_user")
-
-  // The router never passes this id on, so the app couldn't ask about its user. `UserId` allows it
-  // so that a row which already has it can be read.
-  error.check(ids.all(id => id != "\u{fffd}"), "an id can't be just U+FFFD", code: "bad_request")
+  require_reachable(ids)
   save(developer, edit tx, batch.users)
 }
 
+// A foreign key takes them off every list that names them.
 fn delete_user(developer: Developer, edit tx: Tx, id: UserId) {
   tx.delete(access.writable_users(developer), find(edit tx, id))
 }

@@ -26,7 +26,7 @@ def quickly(method, route, *names, **options):
 
 
 def load(users):
-    psql("truncate app_user")
+    psql("truncate app_user cascade")
     psql("copy app_user from stdin", "".join("{}\t{}\t{}\n".format(*user) for user in users))
 
 

@@ -1,10 +1,10 @@
+import ./examples { board_of }
 import ./segments { Catalog }
-import ./switch { Switches }
 
 const catalog = Catalog { plans: ["free", "pro"], groups: [1, 2] }
 
 fn suggested(switches: Str, within_catalog: Catalog = catalog) -> Text {
-  json.encode(suggestions(Board(json.decode<Switches>(switches)), within_catalog.segments()))
+  json.encode(suggestions(board_of(switches), within_catalog.segments()))
 }
 
 test "a switch that's on for everyone, or for nobody, decides nothing" {

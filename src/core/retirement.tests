@@ -1,11 +1,10 @@
 import ./audience
+import ./examples { board_of }
 import ./names { Plan }
 import ./segments { Catalog }
 import ./switch { Cover }
 
 const everyone = Catalog { plans: ["free", "pro"], groups: [1] }.segments()
-
-fn board_of(switches: Str) -> Board { Board(json.decode<Switches>(switches)) }
 
 test "a switch that required an always-on switch to be off doesn't come on" {
   board = board_of("""
@@ -13,7 +12,8 @@ test "a switch that required an always-on switch to be off doesn't come on" {
      "fallback": \{"plans": "all", "groups": "all", "requires": \{"done": "off"}}}
     """)
   after = retire(board, "done", :always_on, everyone) else panic("it's on for everyone")
-  expect json.encode(after.switches) == `{"fallback":{"plans":[],"groups":"all","requires":{}}}`
+  expect after.switches
+    == board_of(`{"fallback":{"plans":[],"groups":"all","requires":{}}}`).switches
   expect retire(board, "done", :always_off, everyone) is none
   expect retire(board, "absent", :always_off, everyone) is none
 }

@@ -1,6 +1,6 @@
 // One switch, as the developer wrote it.
 import json { Json }
-import ./names { Group, Name, Plan }
+import ./names { Group, Name, Plan, UserId }
 
 // The plans or the groups that a switch covers. `all` includes those that are listed later.
 pub type Cover<T: Key> = all | only(Set<T>)
@@ -26,12 +26,50 @@ pub fn State.opposite(self) -> State {
   if self is :on { :off } else { :on }
 }
 
-pub data Switch { plans: Cover<Plan>, groups: Cover<Group>, requires: Map<Name, State> }
+pub data Switch {
+  plans: Cover<Plan>,
+  groups: Cover<Group>,
+  requires: Map<Name, State>,
+  include: Set<UserId> = Set(),
+  exclude: Set<UserId> = Set(),
+}
+
+pub fn Switch.named_users(self) -> Set<UserId> { @include.union(@exclude) }
 
 pub type Switches = Map<Name, Switch>
 
 pub State is Json
-pub Switch is Json
+
+// In JSON, a list of users may repeat an id. It's written in order, and left out if it's empty.
+pub data WrittenSwitch {
+  plans: Cover<Plan>,
+  groups: Cover<Group>,
+  requires: Map<Name, State>,
+  include: List<UserId> = [],
+  exclude: List<UserId> = [],
+}
+
+pub WrittenSwitch is Json { omits_defaults = true }
+
+pub fn Switch.written(self) -> WrittenSwitch {
+  WrittenSwitch {
+    plans: @plans,
+    groups: @groups,
+    requires: @requires,
+    include: @include.keys().sorted(),
+    exclude: @exclude.keys().sorted(),
+  }
+}
+
+pub fn WrittenSwitch.switch(self) -> Switch {
+  Switch {
+    plans: @plans,
+    groups: @groups,
+    requires: @requires,
+    include: Set.of(@include),
+    exclude: Set.of(@exclude),
+  }
+}
 
 // In JSON, a cover is "all" or a list. It's never null or left out, so that a slip in a client
 // can't turn a feature on for everyone.
