@@ -79,7 +79,7 @@ Users is tables.Unowned {
   Public = User
 }
 
-pub fn User.segment(self) -> Segment { Segment { plan: @plan, group: @group } }
+pub fn User.segment(self) -> Segment { Segment { plan: @plan, group: @group, user: @id } }
 
 pub fn users() -> sql.Rows<User> { Users.readable() }
 

@@ -37,13 +37,14 @@ test "the app's token can only ask what a user gets, and a stranger can ask noth
 }
 
 // Every user gets the same features in both worlds.
-test "the app can't tell a user's plan or group, or how a switch decides, beyond what users get" {
+test "the app can't tell a user's plan or group, how a switch decides or whom it names" {
   set_time_limit(5m)
   two_worlds.run(with_shop, worlds => {
     outsiders = [app(), anonymous()]
     _ = worlds.secretly(owner: developer(), outsiders: outsiders, () => {
       place_user("ann", "team", 3)
-      try_switch("one-click", switch_json(`["pro"]`, "[1,2]"))
+      set_switch("old-cart", requires: `{"cart":"off"}`, include: `["ann"]`, exclude: `["bo"]`)
+      try_switch("one-click", switch_json(`["pro"]`, "[1,2]", exclude: `["ann"]`))
     })
 
     for outsider in outsiders {

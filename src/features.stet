@@ -20,8 +20,8 @@ fn list_features(_: SignedIn<Text>, edit tx: Tx, id: UserId) -> Features {
   // The reply has every switch that was loaded, each as the rule says for this user.
   claim if succeeds {
     any users.find(id: asked) returned found {
-      asked == id and any stored_board.load returned board {
-        every name: Name {
+      asked == id and any stored_board.load_for(id: named) returned board {
+        named == id and every name: Name {
           result.features.get(name)
             == if board.switches.has(name) {
               some(is_on(board, name, found.segment()))
@@ -34,7 +34,7 @@ fn list_features(_: SignedIn<Text>, edit tx: Tx, id: UserId) -> Features {
   }
 
   user = users.find(edit tx, id)
-  Features { features: audience.features(stored_board.load(edit tx), user.segment()) }
+  Features { features: audience.features(stored_board.load_for(edit tx, id), user.segment()) }
 }
 
 data Feature is Json { on: Bool }
@@ -42,8 +42,8 @@ data Feature is Json { on: Bool }
 fn show_feature(caller: SignedIn<Text>, edit tx: Tx, id: UserId, name: Name) -> Feature {
   claim if succeeds {
     any users.find(id: asked) returned found {
-      asked == id and any stored_board.load returned board {
-        result.on == is_on(board, name, found.segment())
+      asked == id and any stored_board.load_for(id: named) returned board {
+        named == id and result.on == is_on(board, name, found.segment())
       }
     }
   }

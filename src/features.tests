@@ -29,6 +29,22 @@ test "an answer follows the latest edits, even after a restart" {
   })
 }
 
+test "an included user needs only the prerequisites, and other switches follow their real answer" {
+  with_shop(() => {
+    place_user("eve", "free", 1)
+    set_switch("cart", `["pro","team"]`, "[1,2]", include: `["ann"]`, exclude: `["bo"]`)
+    set_switch("one-click", "[]", "[]", `{"cart":"on"}`, include: `["ann","di"]`)
+    expect features_of("ann") == `{"cart":true,"old-cart":false,"one-click":true}`
+    expect features_of("cy") == `{"cart":true,"old-cart":false,"one-click":false}`
+    for id in ["bo", "di", "eve"] {
+      expect features_of(id) == `{"cart":false,"old-cart":true,"one-click":false}`
+    }
+
+    expect app().get("/users/ann/features/cart").body == `{"on":true}`
+    expect app().get("/users/bo/features/cart").body == `{"on":false}`
+  })
+}
+
 test "nothing is said of an unknown user or switch, or to a stranger" {
   with_catalog(() => {
     place_user("ann", "free", 1)

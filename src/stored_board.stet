@@ -1,9 +1,10 @@
 // Reads and writes the rows that hold the switches.
 import error
+import sql
 import server/db { Tx }
 import ./access { Developer, NamedUserRow, PrerequisiteRow, SwitchRow }
 import ./core/board { Board }
-import ./core/names { Name }
+import ./core/names { Name, UserId }
 import ./core/switch { Cover, Switch, Switches }
 import ./rows
 
@@ -12,7 +13,15 @@ fn cover_of<T: Key + Copy>(column: List<T>?) -> Cover<T> {
 }
 
 // The board's switches are in order of their names.
-pub fn load(edit tx: Tx) -> Board {
+pub fn load(edit tx: Tx) -> Board { load_naming(edit tx, access.named_users()) }
+
+// Leaves every other user off the lists, so this board is only right for that user, and mustn't be
+// saved. It takes no longer to load however many are named.
+pub fn load_for(edit tx: Tx, id: UserId) -> Board {
+  load_naming(edit tx, access.named_users().where("user_id = {id}"))
+}
+
+fn load_naming(edit tx: Tx, named: sql.Rows<NamedUserRow>) -> Board {
   var switches = Switches()
   for row in tx.all<SwitchRow>("select * from {access.switches()} order by name") {
     switches[row.name] = Switch {
@@ -27,7 +36,7 @@ pub fn load(edit tx: Tx) -> Board {
     switches[row.dependent].requires[row.required] = if row.must_be_on { :on } else { :off }
   }
 
-  for row in tx.all<NamedUserRow>("select * from {access.named_users()}") {
+  for row in tx.all<NamedUserRow>("select * from {named}") {
     edit switch = switches[row.switch_name]
     if row.is_included { switch.include.add(row.user_id) } else { switch.exclude.add(row.user_id) }
   }

@@ -5,8 +5,12 @@ import ./segments { Headcount, Segment }
 import ./switch { Switch }
 
 pub spec fn covers(switch: Switch, segment: Segment) -> Bool {
-  (switch.plans is :all or (switch.plans is :only(plans) and plans.has(segment.plan)))
-    and (switch.groups is :all or (switch.groups is :only(groups) and groups.has(segment.group)))
+  is_included = segment.user is some(id) and switch.include.has(id)
+  is_excluded = segment.user is some(id) and switch.exclude.has(id)
+  has_plan = switch.plans is :all or (switch.plans is :only(plans) and plans.has(segment.plan))
+  has_group =
+    switch.groups is :all or (switch.groups is :only(groups) and groups.has(segment.group))
+  not is_excluded and (is_included or (has_plan and has_group))
 }
 
 // The rule for who gets a feature. Every other claim about users is stated in terms of this.
@@ -55,8 +59,7 @@ fn row_for(board: Board, name: Name, segments: [Segment], known: Answers) -> Lis
   claim is_right(result, board, name, segments)
 
   switch = board.switches[name]
-  var row =
-    segments.map(segment => switch.plans.has(segment.plan) and switch.groups.has(segment.group))
+  var row = segments.map(segment => is_covered(switch, segment))
   for required, state in switch.requires {
     invariant row.size == segments.size
     invariant every at, segment in segments {
@@ -70,6 +73,15 @@ fn row_for(board: Board, name: Name, segments: [Segment], known: Answers) -> Lis
   }
 
   row
+}
+
+fn is_covered(switch: Switch, segment: Segment) -> Bool {
+  if segment.user is some(id) {
+    if switch.exclude.has(id) { return false }
+    if switch.include.has(id) { return true }
+  }
+
+  switch.plans.has(segment.plan) and switch.groups.has(segment.group)
 }
 
 fn keep_matching(edit row: [Bool], other: [Bool], wanted: Bool) {

@@ -1,7 +1,8 @@
-// A switch only looks at a user's plan and group, so users who share both get the same features.
-import ./names { Group, Plan }
+// Users who share a plan and a group get the same features, unless a switch names one of them.
+import ./names { Group, Plan, UserId }
 
-pub data Segment { plan: Plan, group: Group }
+// One user, or if `user` is none, all of those in the plan and the group whom no switch names.
+pub data Segment { plan: Plan, group: Group, user: UserId? = none }
 
 // How many users a segment has.
 pub data Headcount { segment: Segment, users: Size }
@@ -10,7 +11,7 @@ pub data Headcount { segment: Segment, users: Size }
 pub data Catalog { plans: List<Plan>, groups: List<Group> }
 
 pub spec fn Catalog.allows(self, segment: Segment) -> Bool {
-  @plans.has(segment.plan) and @groups.has(segment.group)
+  @plans.has(segment.plan) and @groups.has(segment.group) and segment.user is none
 }
 
 // Returns every plan with every group, whether or not anyone is there yet.
