@@ -5,7 +5,6 @@ import server/db { Page, Tx }
 import server/http
 import server/verbs { Verbs }
 import ./access { Developer, User }
-import ./catalog
 import ./core/audience { audience_size, is_on }
 import ./core/board { Board }
 import ./core/names { Name }
@@ -44,8 +43,9 @@ fn list_switches(_: Developer, edit tx: Tx, request: http.Request) -> SwitchList
   // Each switch that was loaded is listed once, with the number of users who get its feature.
   claim if succeeds {
     any stored_board.load returned board {
-      any users.headcounts returned headcounts {
-        result.switches.map(shown => shown.name) == board.switches.keys()
+      any users.headcounts(_, named) returned headcounts {
+        named == board.named_users()
+          and result.switches.map(shown => shown.name) == board.switches.keys()
           and every shown in result.switches {
             shown.audience == audience_size(board, shown.name, headcounts)
           }
@@ -54,22 +54,24 @@ fn list_switches(_: Developer, edit tx: Tx, request: http.Request) -> SwitchList
   }
 
   board = stored_board.load(edit tx)
-  counts = count(request, board, users.headcounts(edit tx))
+  counts = count(request, board, users.headcounts(edit tx, board.named_users()))
   SwitchList { switches: board.switches.map((name, _) => counted(board, name, counts)) }
 }
 
 fn show_switch(_: Developer, edit tx: Tx, request: http.Request, name: Name) -> CountedSwitch {
   claim if succeeds {
     any stored_board.load returned board {
-      any users.headcounts returned headcounts {
-        result.name == name and result.audience == audience_size(board, name, headcounts)
+      any users.headcounts(_, named) returned headcounts {
+        named == board.named_users()
+          and result.name == name
+          and result.audience == audience_size(board, name, headcounts)
       }
     }
   }
 
   board = stored_board.load(edit tx)
   switches.require_switch(board, name)
-  counted(board, name, count(request, board, users.headcounts(edit tx)))
+  counted(board, name, count(request, board, users.headcounts(edit tx, board.named_users())))
 }
 
 fn list_audience(
@@ -79,16 +81,16 @@ fn list_audience(
   name: Name,
   paging: Paging,
 ) -> Page<User> {
-  // The page is of the users in just those listed plans and groups that get the feature.
+  // The page is of the users in just those segments that get the feature.
   claim if succeeds {
     any users.page_in returned page { identical(result, page) }
   }
 
-  claim before users.page_in(_, reached, _) {
+  claim before users.page_in(_, reached, apart, _) {
     any stored_board.load returned board {
-      any catalog.load returned listed {
-        every segment: Segment {
-          reached.has(segment) == (listed.allows(segment) and is_on(board, name, segment))
+      any users.all_segments(_, ids) returned all {
+        apart == board.named_users() and ids == apart and every segment: Segment {
+          reached.has(segment) == (all.has(segment) and is_on(board, name, segment))
         }
       }
     }
@@ -96,8 +98,9 @@ fn list_audience(
 
   board = stored_board.load(edit tx)
   switches.require_switch(board, name)
-  segments = catalog.load(edit tx).segments()
-  users.page_in(edit tx, find_reached(request, board, name, segments), paging.page())
+  named = board.named_users()
+  segments = users.all_segments(edit tx, named)
+  users.page_in(edit tx, find_reached(request, board, name, segments), named, paging.page())
 }
 
 fn find_reached(

@@ -34,3 +34,25 @@ test "the developer can page through an audience" {
     expect app().get("/switches/old-cart/audience").status() == 403
   })
 }
+
+fn audience_of(name: Str) -> List<Text> {
+  page = developer().get("/switches/{name}/audience")
+  List.filled_by(page.int_at("items.size"), at => page.text_at("items.{at}.id"))
+}
+
+test "a named user is counted and listed apart from the others in their plan and group" {
+  with_shop(() => {
+    place_user("eve", "free", 1)
+    place_user("fay", "pro", 1)
+    set_switch("cart", `["pro","team"]`, "[1,2]", include: `["ann","cy"]`, exclude: `["bo","di"]`)
+    set_switch("labs", plans: "[]", include: `["ann","bo"]`)
+    expect counts() == [("cart", 3), ("labs", 2), ("old-cart", 3), ("one-click", 2)]
+    expect audience_of("cart") == ["ann", "cy", "fay"]
+    expect audience_of("old-cart") == ["bo", "di", "eve"]
+    expect audience_of("one-click") == ["ann", "fay"]
+
+    place_user("ann", "team", 3)
+    expect counts() == [("cart", 3), ("labs", 2), ("old-cart", 3), ("one-click", 1)]
+    expect audience_of("one-click") == ["fay"]
+  })
+}

@@ -76,21 +76,25 @@ fn preview(
   claim if succeeds {
     any stored_board.load returned was {
       any switches.edited returned will_be {
-        will_be.is_edit_of(was, name, sent.switch()) and any users.headcounts returned counted {
-          has_totals(result.features, was, will_be, counted)
-            and any users.page_in(_, segments, _) returned listed {
-              are_affected(segments, was, will_be, counted)
-                and describes(result.users.items, listed.items, was, will_be)
-            }
-        }
+        will_be.is_edit_of(was, name, sent.switch())
+          and any users.headcounts(_, ids) returned counted {
+            ids == was.named_users().union(will_be.named_users())
+              and has_totals(result.features, was, will_be, counted)
+              and any users.page_in(_, segments, apart, _) returned listed {
+                apart == ids
+                  and are_affected(segments, was, will_be, counted)
+                  and describes(result.users.items, listed.items, was, will_be)
+              }
+          }
       }
     }
   }
 
   before = stored_board.load(edit tx)
   after = switches.edited(edit tx, before, name, sent.switch())
-  compared = compare(request, before, after, users.headcounts(edit tx))
-  page = users.page_in(edit tx, compared.affected, paging.page())
+  named = before.named_users().union(after.named_users())
+  compared = compare(request, before, after, users.headcounts(edit tx, named))
+  page = users.page_in(edit tx, compared.affected, named, paging.page())
   items = impacts_on(request, page.items, before, after)
   Preview { features: changed_features(compared.impacts), users: Page { items, next: page.next } }
 }

@@ -1,6 +1,6 @@
 import keys
 import server/scenarios { Reply }
-import ./scene { app, developer, switch_json, with_shop }
+import ./scene { app, developer, place_user, set_switch, switch_json, with_shop }
 
 with scenarios
 with Keys, keys.KeyChecks = scene.fake_keys()
@@ -48,5 +48,24 @@ test "a preview is refused as its edit would be" {
     circle = ask("cart", switch_json(requires: `{"old-cart":"off"}`))
     expect circle.status() == 409 and circle.json_at("circle") == `["cart","old-cart","cart"]`
     expect app().post("/switches/cart/preview", switch_json()).status() == 403
+  })
+}
+
+test "a preview follows the users whom an edit starts to name, stops naming and still names" {
+  with_shop(() => {
+    for id in ["eve", "fay", "gus"] { place_user(id, "free", 1) }
+    set_switch("labs", plans: "[]", include: `["ann","eve"]`)
+    shown = ask("labs", switch_json(plans: "[]", include: `["eve","fay"]`))
+    expect shown.json_at("features") == `[{"name":"labs","gains":1,"losses":1}]`
+    expect shown.int_at("users.items.size") == 2
+    expect shown.json_at("users.items.0")
+      == `{"id":"ann","plan":"free","group":1,"gains":[],"loses":["labs"]}`
+    expect shown.json_at("users.items.1")
+      == `{"id":"fay","plan":"free","group":1,"gains":["labs"],"loses":[]}`
+
+    // The rest of their plan and group gain it, and those who already have it aren't listed.
+    wider = ask("labs", switch_json(plans: `["free"]`, exclude: `["fay"]`))
+    expect wider.json_at("features") == `[{"name":"labs","gains":1,"losses":0}]`
+    expect wider.int_at("users.items.size") == 1 and wider.text_at("users.items.0.id") == "gus"
   })
 }

@@ -28,31 +28,69 @@ fn list_users(_: Developer, edit tx: Tx, paging: Paging) -> Page<User> {
   tx.page<User>(access.users(), "id", paging.page())
 }
 
-// Returns a page of the users who are in any of the segments.
-pub fn page_in(edit tx: Tx, segments: [Segment], wanted: PageRequest) -> Page<User> {
-  (plans, groups) = (segments.map(each => each.plan), segments.map(each => each.group))
+// Returns a page of the users who are in any of the segments. Each of the `named` users is only in
+// their own.
+pub fn page_in(
+  edit tx: Tx,
+  segments: [Segment],
+  named: Set<UserId>,
+  wanted: PageRequest,
+) -> Page<User> {
+  ids = segments.filter_map(each => each.user)
+  shared = segments.filter(each => each.user is none)
+  (plans, groups) = (shared.map(each => each.plan), shared.map(each => each.group))
 
-  // `is true` has Postgres look each user up in a hash table. Without it this is a join, which may
-  // compare every user with every segment.
+  // Inside a `case` or before `is true`, `in` has Postgres look each user up in a hash table.
+  // Otherwise it's a join, which may compare every user with every item.
   members = access.users().where("""
-    ((app_user.plan, app_user.group_number)
-      in (select * from unnest({plans}::text[], {groups}::bigint[]))) is true
+    case when app_user.id in (select unnest({named}::text[]))
+      then app_user.id in (select unnest({ids}::text[]))
+      else (app_user.plan, app_user.group_number)
+        in (select * from unnest({plans}::text[], {groups}::bigint[]))
+    end
     """)
   tx.page<User>(members, "id", wanted)
 }
 
-data Tally is Row { plan: Plan, group_number: Group, users: Size }
+data Tally is Row { plan: Plan, group_number: Group, named_id: UserId?, users: Size }
 
-pub fn headcounts(edit tx: Tx) -> List<Headcount> {
+// Each of the `named` users is counted in a segment of their own, and not with the others.
+pub fn headcounts(edit tx: Tx, named: Set<UserId>) -> List<Headcount> {
   tallies = tx.all<Tally>("""
-    select plan, group_number, count(*) as users from {access.users()} group by plan, group_number
+    select plan, group_number, count(*) as users,
+      case when id in (select unnest({named}::text[])) then id end as named_id
+    from {access.users()} group by plan, group_number, named_id
     """)
   tallies.map(tally => {
     Headcount {
-      segment: Segment { plan: tally.plan, group: tally.group_number },
+      segment: Segment { plan: tally.plan, group: tally.group_number, user: tally.named_id },
       users: tally.users,
     }
   })
+}
+
+fn find_all(edit tx: Tx, ids: Set<UserId>) -> List<User> {
+  if ids.is_empty() { return [] }
+
+  tx.all<User>(
+    "select * from {access.users()} where (id in (select unnest({ids}::text[]))) is true"
+  )
+}
+
+// Returns every listed plan with every listed group, and each of the `named` users where they are.
+pub fn all_segments(edit tx: Tx, named: Set<UserId>) -> List<Segment> {
+  claim if succeeds {
+    any catalog.load returned listed {
+      any find_all(_, ids) returned found {
+        ids == named and every segment: Segment {
+          result.has(segment)
+            == (listed.allows(segment) or any user in found { user.segment() == segment })
+        }
+      }
+    }
+  }
+
+  catalog.load(edit tx).segments() + find_all(edit tx, named).map(user => user.segment())
 }
 
 pub fn find(edit tx: Tx, id: UserId) -> User {

@@ -1,7 +1,7 @@
 // A board is a set of switches whose prerequisites all exist and form no circle.
 part proofs/board
 
-import ./names { Name }
+import ./names { Name, UserId }
 import ./switch { Switch, Switches }
 
 pub type Board { pub readonly switches: Switches, pub readonly order: List<Name> }
@@ -87,6 +87,20 @@ pub fn Board.dependents(self, name: Name) -> List<Name> {
   claim every other: Name { result.has(other) == needs(@switches, other, name) }
 
   @switches.keys().filter(other => @switches[other].requires.has(name))
+}
+
+// Some switch includes or excludes the user.
+pub spec fn Board.names(self, id: UserId) -> Bool {
+  any _, switch in @switches { switch.include.has(id) or switch.exclude.has(id) }
+}
+
+pub fn Board.named_users(self) -> Set<UserId> {
+  claim every id: UserId { result.has(id) == @names(id) }
+
+  var ids = Set<UserId>()
+  for _, switch in @switches { ids.add_all(switch.named_users()) }
+
+  ids
 }
 
 // The board is `before` with one switch added or replaced.
