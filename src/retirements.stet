@@ -5,7 +5,6 @@ import server/db { Tx }
 import server/http
 import server/verbs { Verbs }
 import ./access { Developer }
-import ./catalog
 import ./core/audience { is_on }
 import ./core/board { Board, needs }
 import ./core/names { Name }
@@ -14,6 +13,7 @@ import ./core/retirement { Suggestion, are_all_suggestions }
 import ./core/segments { Segment }
 import ./stored_board
 import ./switches { NamedSwitch }
+import ./users
 
 pub fn add_routes(edit router: http.Router<Text>) {
   router.query("GET /retirements", list_suggestions)
@@ -23,17 +23,17 @@ pub fn add_routes(edit router: http.Router<Text>) {
 data Suggestions is Json { retirements: List<Suggestion> }
 
 fn list_suggestions(_: Developer, edit tx: Tx, request: http.Request) -> Suggestions {
-  // Every suggestion is right for the whole catalog, and none is left out.
+  // Every suggestion is right for the whole catalog and each named user, and none is left out.
   claim if succeeds {
     any stored_board.load returned board {
-      any catalog.load returned listed {
-        are_all_suggestions(result.retirements, board, listed.segments())
+      any users.all_segments(_, named) returned all {
+        named == board.named_users() and are_all_suggestions(result.retirements, board, all)
       }
     }
   }
 
   board = stored_board.load(edit tx)
-  segments = catalog.load(edit tx).segments()
+  segments = users.all_segments(edit tx, board.named_users())
   Suggestions { retirements: suggest(request, board, segments) }
 }
 
@@ -49,14 +49,12 @@ data Retired is Json { edited: List<NamedSwitch> }
 
 fn retire(developer: Developer, edit tx: Tx, name: Name, wanted: Retirement) -> Retired {
   // It only deletes the switch that was named, and only if the replacement is right for the whole
-  // catalog.
+  // catalog and each named user.
   claim before stored_board.delete(_, _, deleted) {
     deleted == name and any stored_board.load returned board {
-      any catalog.load returned listed {
-        every segment: Segment {
-          if listed.allows(segment) {
-            says_on(wanted.replacement, board, segment) == is_on(board, name, segment)
-          }
+      any users.all_segments(_, named) returned all {
+        named == board.named_users() and every segment in all {
+          says_on(wanted.replacement, board, segment) == is_on(board, name, segment)
         }
       }
     }
@@ -73,12 +71,10 @@ fn retire(developer: Developer, edit tx: Tx, name: Name, wanted: Retirement) -> 
 
   claim before stored_board.save(_, _, saved, _) {
     any stored_board.load returned board {
-      any catalog.load returned listed {
-        every other, _ in saved.switches {
-          other != name and every segment: Segment {
-            if listed.allows(segment) {
-              is_on(saved, other, segment) == is_on(board, other, segment)
-            }
+      any users.all_segments(_, named) returned all {
+        named == board.named_users() and every other, _ in saved.switches {
+          other != name and every segment in all {
+            is_on(saved, other, segment) == is_on(board, other, segment)
           }
         }
       }
@@ -87,7 +83,7 @@ fn retire(developer: Developer, edit tx: Tx, name: Name, wanted: Retirement) -> 
 
   before = stored_board.load(edit tx)
   switches.require_switch(before, name)
-  segments = catalog.load(edit tx).segments()
+  segments = users.all_segments(edit tx, before.named_users())
   outcome = retirement.retire(before, name, wanted.replacement, segments) catch _ {
     panic("`retire` is proved not to fail")
   }

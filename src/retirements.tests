@@ -61,6 +61,40 @@ test "a switch that all of today's users have isn't suggested if a new user coul
   })
 }
 
+test "a replacement has to be right for each named user, where they are at that moment" {
+  with_shop(() => {
+    always_off = `{"kind":"always_off"}`
+    set_switch("labs", "[]", "[]", `{"cart":"on"}`, include: `["ann"]`)
+    set_switch("banner", plans: `["free"]`, requires: `{"cart":"on"}`)
+    for name in ["labs", "banner"] { expect suggestion_for(name) is not none }
+
+    place_user("ann", "pro", 1)
+    expect suggestion_for("labs") is none
+    expect send_retirement("labs", always_off).text_at("error") == "not_replaceable"
+
+    // Banner names nobody, but follows a switch that does.
+    place_user("eve", "free", 1)
+    set_switch("cart", plans: `["pro"]`, include: `["eve"]`)
+    expect suggestion_for("banner") is none
+    expect send_retirement("banner", always_off).text_at("error") == "not_replaceable"
+  })
+}
+
+test "only a switch that's left with no plans loses its included users" {
+  with_shop(() => {
+    set_switch("cart", include: `["di"]`)
+    set_switch("old-cart", "[]", "[]", `{"cart":"off"}`, `["ann"]`, `["bo"]`)
+    set_switch("one-click", "[]", "[]", `{"cart":"on"}`, `["ann"]`, `["bo"]`)
+    retired = send_retirement("cart", always_on)
+    expect retired.json_at("edited.0")
+      == `{"name":"old-cart","plans":[],"groups":[],"requires":{},"exclude":["bo"]}`
+    expect retired.json_at("edited.1")
+      == `{"name":"one-click","plans":[],"groups":[],"requires":{},"include":["ann"],"exclude":["bo"]}`
+    expect app().get("/users/ann/features").json_at("features")
+      == `{"old-cart":false,"one-click":true}`
+  })
+}
+
 test "a suggestion that has gone stale is refused" {
   with_shop(() => {
     set_switch("cart", plans: "[]")

@@ -1,5 +1,6 @@
-// Finds the switches that no longer decide anything. Callers pass all of the catalog's segments,
-// and not just today's users', so that it also holds for whoever signs up or moves tomorrow.
+// Finds the switches that no longer decide anything. Callers pass each named user's segment and all
+// of the catalog's, and not just today's users', so that it also holds for whoever signs up
+// tomorrow.
 import json { Json }
 import ./audience { Answers, is_on, is_right }
 import ./board { Board }

@@ -4,7 +4,7 @@ part proofs/retirement
 import json { Json }
 import ./audience { covers, is_on }
 import ./board { Board, is_chain, is_circle, needs, prerequisites_come_first }
-import ./names { Group, Name, Plan }
+import ./names { Group, Name, Plan, UserId }
 import ./redundancy { Replacement, is_candidate, replaces, says_on }
 import ./segments { Segment }
 import ./switch { State, Switch, Switches }
@@ -24,6 +24,10 @@ pub spec fn follows(after: Switch, before: Switch, retired: Name, shown: Edit) -
     after.plans.has(plan) == (before.plans.has(plan) and shown is not :cover_no_plans)
   }
     and every group: Group { after.groups.has(group) == before.groups.has(group) }
+    and every id: UserId {
+      after.include.has(id) == (before.include.has(id) and shown is not :cover_no_plans)
+        and after.exclude.has(id) == before.exclude.has(id)
+    }
     and every other: Name {
       if other == retired {
         not after.requires.has(other)
@@ -172,7 +176,10 @@ fn rewritten(board: Board, name: Name, retired: Name, replacement: Replacement) 
   match edit_for(switch, retired, replacement) {
     :drop_prerequisite => {}
     :require_instead(condition) => edited.requires[condition.switch] = condition.state
-    :cover_no_plans => edited.plans = :only(Set())
+    :cover_no_plans => {
+      edited.plans = :only(Set())
+      edited.include.clear()
+    }
   }
 
   edited
