@@ -17,6 +17,8 @@ fn rule_json(rule: Rule) -> Text {
     json.encode(
       Map.of_pairs(rule.needs.map((label, on) => (label.name, if on { "on" } else { "off" })))
     ),
+    json.encode(rule.included.keys()),
+    json.encode(rule.excluded.keys()),
   )
 }
 
@@ -62,6 +64,17 @@ fn check_people(path: Str, members: Map<Label, Member>) {
     == people(members).sorted_by(person => Int(person.id))
 }
 
+fn in_order(ids: Set<Label>) -> List<Label> { Label.all.filter(id => ids.has(id)) }
+
+data Lists is json.Json { include: List<Label>?, exclude: List<Label>? }
+
+// A list has to be in order, and left out if it's empty.
+fn ids_of(shown: List<Label>?) -> Set<Label> {
+  listed = shown else return Set()
+  expect not listed.is_empty() and listed == in_order(Set.of(listed))
+  Set.of(listed)
+}
+
 fn rule_at(reply: Reply, path: Str) -> Rule {
   var rule = Rule { tiers: none, cohorts: none, needs: Map() }
   if reply.json_at("{path}.plans") != `"all"` {
@@ -79,15 +92,18 @@ fn rule_at(reply: Reply, path: Str) -> Rule {
 
   for name, state in requires { rule.needs[label_of(name)] = state == "on" }
 
-  rule
+  lists = json.decode<Lists>(reply.json_at(path)) catch _ { panic("those aren't lists of users") }
+  Rule { ..rule, included: ids_of(lists.include), excluded: ids_of(lists.exclude) }
 }
 
 fn check_preview(ask: fn(Str) -> Reply, before: Model, after: Model) {
   var affected = List<Affected>()
   for id in Label.all {
     member = before.members.get(id) else continue
-    gains = Label.all.filter(label => after.gets(member, label) and not before.gets(member, label))
-    loses = Label.all.filter(label => before.gets(member, label) and not after.gets(member, label))
+    gains =
+      Label.all.filter(label => after.user_gets(id, label) and not before.user_gets(id, label))
+    loses =
+      Label.all.filter(label => before.user_gets(id, label) and not after.user_gets(id, label))
     if gains.is_empty() and loses.is_empty() { continue }
 
     affected.push(Affected { id, plan: member.tier, group: member.cohort, gains, loses })
@@ -103,10 +119,12 @@ fn check_preview(ask: fn(Str) -> Reply, before: Model, after: Model) {
 fn check_totals(shown: Reply, before: Model, after: Model) {
   var changed = 0
   for label in Label.all {
-    gains =
-      before.members.count((_, user) => after.gets(user, label) and not before.gets(user, label))
-    losses =
-      before.members.count((_, user) => before.gets(user, label) and not after.gets(user, label))
+    gains = before.members.count(
+      (id, _) => after.user_gets(id, label) and not before.user_gets(id, label)
+    )
+    losses = before.members.count(
+      (id, _) => before.user_gets(id, label) and not after.user_gets(id, label)
+    )
     if gains + losses == 0 { continue }
 
     expected = json.object().put("name", label.name).put("gains", gains).put("losses", losses)
@@ -126,8 +144,8 @@ fn ask_for_preview(label: Label, rule: Rule, query: Str = "") -> Reply {
 fn edit_switch(edit model: Model, label: Label, rule: Rule) {
   var after = copy model
   after.rules[label] = rule
-  (unknown, is_circle) = (after.unknown_name(), after.leads(label, label))
-  if unknown is none and not is_circle {
+  (bad_name, is_circle) = (after.bad_name(), after.leads(label, label))
+  if bad_name is none and not is_circle {
     check_preview(query => ask_for_preview(label, rule, query), model, after)
     expect try_switch(label.name, rule_json(rule)).status() == 200
     model = after
@@ -139,17 +157,24 @@ fn edit_switch(edit model: Model, label: Label, rule: Rule) {
   expect shown.status() == refused.status() and shown.body == refused.body
 
   // An edit with both a circle and an unknown prerequisite is refused for whichever is found first.
-  has_both = is_circle and unknown == "unknown_prerequisite"
-  if unknown is none or (has_both and refused.status() == 409) {
+  has_both = is_circle and bad_name == "unknown_prerequisite"
+  if bad_name is none or (has_both and refused.status() == 409) {
     circle = list_at<Label>(refused, "circle")
     expect refused.status() == 409 and circle.size >= 2
     expect circle.first() == label and circle.last() == label
     for at in 1..circle.size { expect after.rules[circle[at - 1]].needs.has(circle[at]) }
   } else {
-    expect refused.status() == 422 and unknown == refused.text_at("error")
+    expect refused.status() == 422 and bad_name == refused.text_at("error")
   }
 
-  if unknown is not none { edit_switch(edit model, label, model.known_part_of(rule)) }
+  if bad_name == "included_and_excluded" {
+    expect list_at<Label>(refused, "users") == in_order(rule.in_both())
+  } else if bad_name == "unknown_user" {
+    expect list_at<Label>(refused, "users")
+      == in_order(rule.named().filter(id => not model.members.has(id)))
+  }
+
+  if bad_name is not none { edit_switch(edit model, label, model.known_part_of(rule)) }
 }
 
 fn set_tiers(edit model: Model, tiers: Set<Tier>) {
@@ -190,7 +215,7 @@ fn place_batch(edit model: Model, batch: Map<Label, Member>) {
   var after = copy model
   for id, member in batch { after.members[id] = member }
 
-  if after.unknown_name() is some(code) {
+  if after.bad_name() is some(code) {
     expect reply.status() == 422 and reply.text_at("error") == code
     check_people("/users", model.members)
     return place_batch(edit model, batch.filter((_, member) => after.every_member().has(member)))
@@ -282,15 +307,15 @@ fn check_answers(model: Model) {
   check_people("/users", model.members)
 
   labels = Label.all.filter(label => model.rules.has(label))
-  for id, member in model.members {
-    expected = Map.of(labels, label => (label.name, model.gets(member, label)))
+  for id, _ in model.members {
+    expected = Map.of(labels, label => (label.name, model.user_gets(id, label)))
     expect app().get("/users/{id.name}/features").json_at("features") == json.encode(expected)
   }
 
   listed = developer().get("/switches")
   expect listed.int_at("switches.size") == labels.size
   for at, label in labels {
-    told = model.members.filter((_, member) => model.gets(member, label))
+    told = model.members.filter((id, _) => model.user_gets(id, label))
     expect listed.text_at("switches.{at}.name") == label.name
     expect rule_at(listed, "switches.{at}") == model.rules[label]
     expect listed.int_at("switches.{at}.audience") == told.size
@@ -343,7 +368,7 @@ fn take_action(edit model: Model, action: Action) {
     :place(id, member) => place_one(edit model, id, member)
     :place_batch(batch) => place_batch(edit model, batch)
     :forget(id) => {
-      expected = if model.members.swap_remove(id) is none { 404 } else { 204 }
+      expected = if model.forget(id) { 204 } else { 404 }
       expect developer().delete("/users/{id.name}").status() == expected
     }
   }
@@ -360,12 +385,7 @@ fn first_model() -> Model {
   model
 }
 
-test "the service agrees with a plain model" (
-  has_spares: Bool,
-  first_rules: [Rule; 4],
-  actions: Actions,
-) {
-  set_time_limit(5m)
+fn compare_with_model(has_spares: Bool, first_rules: [Rule], actions: [Action]) {
   with_server(() => {
     var model = first_model()
     if has_spares {  // a plan and a group that no user has
@@ -376,11 +396,42 @@ test "the service agrees with a plain model" (
     for at, label in Label.all { take_action(edit model, :set_switch(label, first_rules[at])) }
     check_answers(model)
 
-    for action in actions[..] + last_actions {
+    for action in actions + last_actions {
       take_action(edit model, action)
       check_answers(model)
     }
   })
+}
+
+test "the service agrees with a plain model" (
+  has_spares: Bool,
+  first_rules: [Rule; 4],
+  actions: Actions,
+) {
+  set_time_limit(5m)
+  compare_with_model(has_spares, first_rules, actions)
+}
+
+fn naming_nobody(rule: Rule) -> Rule { Rule { ..rule, included: Set(), excluded: Set() } }
+
+// Switches that name users can seldom be retired, so this reaches more retirements.
+test "the service agrees with the model while nobody is named" (
+  has_spares: Bool,
+  first_rules: [Rule; 4],
+  actions: Actions,
+) {
+  set_time_limit(5m)
+  compare_with_model(
+    has_spares,
+    first_rules.map(rule => naming_nobody(rule)),
+    actions.map(action => {
+      if action is :set_switch(label, rule) {
+        Action.set_switch(label, naming_nobody(rule))
+      } else {
+        action
+      }
+    }),
+  )
 }
 
 fn needing(needs: [(Label, Bool)]) -> Rule {
@@ -399,12 +450,14 @@ test "each kind of replacement and edit agrees with the model, by request and by
   )
 
   wanted = each(true, false)
+  (included, excluded) =
+    each((Set<Label>(), Set<Label>()), (Set.of([Label.a, :c]), Set.of([Label.d])))
   with_server(() => {
     var model = first_model()
-    edit_switch(edit model, :a, Rule { ..needing([]), tiers: Set.of([Tier.pro]) })
+    edit_switch(edit model, :a, Rule { ..needing([]), tiers: Set.of([Tier.pro]), included })
     edit_switch(edit model, :b, retired)
-    edit_switch(edit model, :c, needing([(:b, wanted)]))
-    edit_switch(edit model, :d, needing([(:a, true), (:b, wanted)]))
+    edit_switch(edit model, :c, Rule { ..needing([(:b, wanted)]), included, excluded })
+    edit_switch(edit model, :d, Rule { ..needing([(:a, true), (:b, wanted)]), included, excluded })
 
     shown = all_advice()
     follow(

@@ -15,7 +15,20 @@ pub fn label_of(text: Str) -> Label {
 pub data Member { tier: Tier, cohort: Cohort }
 
 // A list that's none covers all.
-pub data Rule { tiers: Set<Tier>?, cohorts: Set<Cohort>?, needs: Map<Label, Bool> }
+pub data Rule {
+  tiers: Set<Tier>?,
+  cohorts: Set<Cohort>?,
+  needs: Map<Label, Bool>,
+  included: Set<Label> = Set(),
+  excluded: Set<Label> = Set(),
+}
+
+pub fn Rule.named(self) -> Set<Label> { @included.union(@excluded) }
+
+pub fn Rule.in_both(self) -> Set<Label> { @included.intersection(@excluded) }
+
+// A user, or with no id, someone who signs up later.
+pub data Someone { id: Label?, member: Member }
 
 pub data Model {
   tiers: Set<Tier> = Set(),
@@ -27,6 +40,13 @@ pub data Model {
 // Everyone who could sign up.
 pub fn Model.every_member(self) -> List<Member> {
   @tiers.keys().flat_map(tier => @cohorts.map(cohort => Member { tier, cohort }))
+}
+
+pub fn Model.user(self, id: Label) -> Someone { Someone { id, member: @members[id] } }
+
+// Everyone who could sign up, and every user, whether or not they're named.
+fn Model.everyone(self) -> List<Someone> {
+  @every_member().map(member => Someone { id: none, member }) + @members.map((id, _) => @user(id))
 }
 
 pub fn Model.used_tiers(self) -> Set<Tier> {
@@ -43,10 +63,13 @@ pub fn Model.used_cohorts(self) -> Set<Cohort> {
   used
 }
 
-// The refusal for a change that would leave things like this, if they name what doesn't exist.
-pub fn Model.unknown_name(self) -> Text? {
+// The refusal for a change that would leave things like this, if they name what doesn't exist, or
+// put a user in both of a switch's lists.
+pub fn Model.bad_name(self) -> Text? {
   if not @tiers.has_all(@used_tiers()) { return "unknown_plan" }
   if not @cohorts.has_all(@used_cohorts()) { return "unknown_group" }
+  if @rules.any((_, rule) => not rule.in_both().is_empty()) { return "included_and_excluded" }
+  if @rules.any((_, rule) => rule.named().any(id => not @members.has(id))) { return "unknown_user" }
   if Label.all.any(label => @is_required(label) and not @rules.has(label)) {
     return "unknown_prerequisite"
   }
@@ -59,14 +82,32 @@ pub fn Model.known_part_of(self, rule: Rule) -> Rule {
     tiers: rule.tiers.map(tiers => tiers.intersection(@tiers)),
     cohorts: rule.cohorts.map(cohorts => cohorts.intersection(@cohorts)),
     needs: rule.needs.filter((other, _) => @rules.has(other)),
+    included: rule.included.difference(rule.excluded).filter(id => @members.has(id)),
+    excluded: rule.excluded.difference(rule.included).filter(id => @members.has(id)),
   }
 }
 
-pub fn Model.gets(self, member: Member, label: Label) -> Bool {
+pub fn Model.gets(self, who: Someone, label: Label) -> Bool {
   rule = @rules.get(label) else return false
-  if rule.tiers is some(tiers) and not tiers.has(member.tier) { return false }
-  if rule.cohorts is some(cohorts) and not cohorts.has(member.cohort) { return false }
-  rule.needs.all((other, wanted) => @gets(member, other) == wanted)
+  if rule.excluded.any(id => who.id == id) { return false }
+  if not rule.included.any(id => who.id == id) {
+    if rule.tiers is some(tiers) and not tiers.has(who.member.tier) { return false }
+    if rule.cohorts is some(cohorts) and not cohorts.has(who.member.cohort) { return false }
+  }
+
+  rule.needs.all((other, wanted) => @gets(who, other) == wanted)
+}
+
+pub fn Model.user_gets(self, id: Label, label: Label) -> Bool { @gets(@user(id), label) }
+
+// Returns whether there was such a user.
+pub fn Model.forget(edit self, id: Label) -> Bool {
+  for label in @rules.keys() {
+    @rules[label].included.swap_remove(id)
+    @rules[label].excluded.swap_remove(id)
+  }
+
+  @members.swap_remove(id) is not none
 }
 
 // Whether `from` leads to `to` by one or more prerequisites, and at most `steps`.
@@ -80,12 +121,12 @@ pub fn Model.is_required(self, label: Label) -> Bool {
 }
 
 pub fn Model.decides_nothing(self, label: Label) -> Bool {
-  every_member = @every_member()
-  if every_member.is_empty() { return false }
-  every_member.all(member => @gets(member, label))
-    or every_member.all(member => not @gets(member, label))
+  everyone = @everyone()
+  if everyone.is_empty() { return false }
+  everyone.all(who => @gets(who, label))
+    or everyone.all(who => not @gets(who, label))
     or @rules[label].needs.any((other, wanted) => {
-      every_member.all(member => @gets(member, label) == (@gets(member, other) == wanted))
+      everyone.all(who => @gets(who, label) == (@gets(who, other) == wanted))
     })
 }
 
@@ -111,13 +152,13 @@ pub fn every_substitute() -> List<Substitute> {
 
 pub fn Model.can_use(self, substitute: Substitute, label: Label) -> Bool {
   needs = @rules[label].needs
-  not @every_member().is_empty() and @every_member().all(member => {
-    gets = @gets(member, label)
+  not @everyone().is_empty() and @everyone().all(who => {
+    gets = @gets(who, label)
     match substitute {
       :always_on => gets
       :always_off => not gets
-      :same_as(other) => needs.has(other.switch) and gets == @gets(member, other.switch)
-      :opposite_of(other) => needs.has(other.switch) and gets != @gets(member, other.switch)
+      :same_as(other) => needs.has(other.switch) and gets == @gets(who, other.switch)
+      :opposite_of(other) => needs.has(other.switch) and gets != @gets(who, other.switch)
     }
   })
 }
@@ -130,7 +171,10 @@ pub fn Model.after_following(self, advice: Advice) -> Model {
     match step {
       :drop_prerequisite => {}
       :require_instead(need) => rule.needs[need.switch] = need.state is :on
-      :cover_no_plans => rule.tiers = Set<Tier>()
+      :cover_no_plans => {
+        rule.tiers = Set<Tier>()
+        rule.included = Set()
+      }
     }
   }
 
@@ -139,7 +183,7 @@ pub fn Model.after_following(self, advice: Advice) -> Model {
 }
 
 pub fn Model.keeps_features_of(self, before: Model) -> Bool {
-  @every_member().all(member => {
-    @rules.all((label, _) => @gets(member, label) == before.gets(member, label))
+  @everyone().all(who => {
+    @rules.all((label, _) => @gets(who, label) == before.gets(who, label))
   })
 }
