@@ -1,6 +1,6 @@
 // Who really gets each feature, once its prerequisites have been followed.
 import ./board { Board }
-import ./names { Name }
+import ./names { Name, UserId }
 import ./segments { Headcount, Segment }
 import ./switch { Switch }
 
@@ -37,6 +37,7 @@ pub fn answers(board: Board, segments: [Segment]) -> Answers {
     result.has(name) and is_right(result[name], board, name, segments)
   }
 
+  positions = positions_of(segments)
   var known = Answers()
   for done, name in board.order {
     invariant every other, _ in known { board.switches.has(other) }
@@ -44,14 +45,20 @@ pub fn answers(board: Board, segments: [Segment]) -> Answers {
       known.has(earlier) and is_right(known[earlier], board, earlier, segments)
     }
 
-    known[name] = row_for(board, name, segments, known)
+    known[name] = row_for(board, name, segments, positions, known)
   }
 
   known
 }
 
-fn row_for(board: Board, name: Name, segments: [Segment], known: Answers) -> List<Bool> {
-  proved require board.switches.has(name)
+fn row_for(
+  board: Board,
+  name: Name,
+  segments: [Segment],
+  positions: Positions,
+  known: Answers,
+) -> List<Bool> {
+  proved require board.switches.has(name) and are_positions(positions, segments)
   proved require every required, _ in board.switches[name].requires {
     known.has(required) and is_right(known[required], board, required, segments)
   }
@@ -59,7 +66,7 @@ fn row_for(board: Board, name: Name, segments: [Segment], known: Answers) -> Lis
   claim is_right(result, board, name, segments)
 
   switch = board.switches[name]
-  var row = segments.map(segment => is_covered(switch, segment))
+  var row = covered(switch, segments, positions)
   for required, state in switch.requires {
     invariant row.size == segments.size
     invariant every at, segment in segments {
@@ -75,13 +82,48 @@ fn row_for(board: Board, name: Name, segments: [Segment], known: Answers) -> Lis
   row
 }
 
-fn is_covered(switch: Switch, segment: Segment) -> Bool {
-  if segment.user is some(id) {
-    if switch.exclude.has(id) { return false }
-    if switch.include.has(id) { return true }
+// Where each user is in a list of segments. With this a switch looks up its own few users, which is
+// much quicker than looking for every segment's user in every switch.
+type Positions = Map<UserId, List<Int>>
+
+spec fn are_positions(positions: Positions, segments: [Segment]) -> Bool {
+  every id, found in positions {
+    every at in found { 0 <= at < segments.size and segments[at].user == some(id) }
+  }
+    and every at, segment in segments {
+      if segment.user is some(id) { positions.get(id) is some(found) and found.has(at) }
+    }
+}
+
+fn positions_of(segments: [Segment]) -> Positions {
+  claim are_positions(result, segments)
+
+  var positions = Positions()
+  for at, segment in segments {
+    invariant are_positions(positions, segments[..at])
+
+    if segment.user is some(id) { positions.get_or_insert(id, []).push(at) }
   }
 
-  switch.plans.has(segment.plan) and switch.groups.has(segment.group)
+  positions
+}
+
+fn covered(switch: Switch, segments: [Segment], positions: Positions) -> List<Bool> {
+  proved require are_positions(positions, segments)
+  claim result.size == segments.size
+  claim every at, segment in segments { result[at] == covers(switch, segment) }
+
+  var row =
+    segments.map(segment => switch.plans.has(segment.plan) and switch.groups.has(segment.group))
+  set_users(edit row, positions, switch.include, true)
+  set_users(edit row, positions, switch.exclude, false)
+  row
+}
+
+fn set_users(edit row: [Bool], positions: Positions, ids: Set<UserId>, is_covered: Bool) {
+  for id in ids {
+    for at in positions.get(id) else continue { row[at] = is_covered }
+  }
 }
 
 fn keep_matching(edit row: [Bool], other: [Bool], wanted: Bool) {
