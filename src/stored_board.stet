@@ -21,24 +21,36 @@ pub fn load_for(edit tx: Tx, id: UserId) -> Board {
   load_naming(edit tx, access.named_users().where("user_id = {id}"))
 }
 
+// A list of users is none if it's empty.
+data ListedSwitch is sql.Row { switch: SwitchRow, include: List<UserId>?, exclude: List<UserId>? }
+
 fn load_naming(edit tx: Tx, named: sql.Rows<NamedUserRow>) -> Board {
+  // The lists come with their switches, since another statement would slow every lookup. Unless
+  // they're `materialized`, Postgres may gather them all again for each switch.
+  found = tx.all<ListedSwitch>("""
+    with lists as materialized (
+      select switch_name,
+        array_agg(user_id) filter (where is_included) as include,
+        array_agg(user_id) filter (where not is_included) as exclude
+      from {named} group by switch_name)
+    select name, plans, groups, lists.include, lists.exclude
+    from {access.switches()} left join lists on switch_name = name order by name
+    """)
+
   var switches = Switches()
-  for row in tx.all<SwitchRow>("select * from {access.switches()} order by name") {
-    switches[row.name] = Switch {
-      plans: cover_of(row.plans),
-      groups: cover_of(row.groups),
+  for row in found {
+    switches[row.switch.name] = Switch {
+      plans: cover_of(row.switch.plans),
+      groups: cover_of(row.switch.groups),
       requires: Map(),
+      include: Set.of(row.include else []),
+      exclude: Set.of(row.exclude else []),
     }
   }
 
   prerequisites = access.prerequisites()
   for row in tx.all<PrerequisiteRow>("select * from {prerequisites} order by dependent, required") {
     switches[row.dependent].requires[row.required] = if row.must_be_on { :on } else { :off }
-  }
-
-  for row in tx.all<NamedUserRow>("select * from {named}") {
-    edit switch = switches[row.switch_name]
-    if row.is_included { switch.include.add(row.user_id) } else { switch.exclude.add(row.user_id) }
   }
 
   Board(switches) catch _ { fail error.other("the stored prerequisites have a circle") }

@@ -9,7 +9,7 @@ import server/verbs { Verbs }
 import ./access { Developer, User }
 import ./catalog
 import ./core/names { Group, Plan, UserId }
-import ./core/segments { Headcount, Segment }
+import ./core/segments { Headcount, Segment, set_apart }
 import ./refusals { refuse_any }
 import ./rows
 
@@ -52,21 +52,23 @@ pub fn page_in(
   tx.page<User>(members, "id", wanted)
 }
 
-data Tally is Row { plan: Plan, group_number: Group, named_id: UserId?, users: Size }
+data Tally is Row { plan: Plan, group_number: Group, users: Size }
 
-// Each of the `named` users is counted in a segment of their own, and not with the others.
-pub fn headcounts(edit tx: Tx, named: Set<UserId>) -> List<Headcount> {
+fn totals(edit tx: Tx) -> List<Headcount> {
   tallies = tx.all<Tally>("""
-    select plan, group_number, count(*) as users,
-      case when id in (select unnest({named}::text[])) then id end as named_id
-    from {access.users()} group by plan, group_number, named_id
+    select plan, group_number, count(*) as users from {access.users()} group by plan, group_number
     """)
   tallies.map(tally => {
     Headcount {
-      segment: Segment { plan: tally.plan, group: tally.group_number, user: tally.named_id },
+      segment: Segment { plan: tally.plan, group: tally.group_number },
       users: tally.users,
     }
   })
+}
+
+// Each of the `named` users is counted in a segment of their own, and not with the others.
+pub fn headcounts(edit tx: Tx, named: Set<UserId>) -> List<Headcount> {
+  set_apart(totals(edit tx), find_all(edit tx, named).map(user => user.segment()))
 }
 
 fn find_all(edit tx: Tx, ids: Set<UserId>) -> List<User> {

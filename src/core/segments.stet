@@ -4,8 +4,24 @@ import ./names { Group, Plan, UserId }
 // One user, or if `user` is none, all of those in the plan and the group whom no switch names.
 pub data Segment { plan: Plan, group: Group, user: UserId? = none }
 
+// The segment that its users would be in if no switch named them.
+pub fn Segment.unnamed(self) -> Segment { Segment { plan: @plan, group: @group } }
+
 // How many users a segment has.
 pub data Headcount { segment: Segment, users: Size }
+
+// Takes each named user out of their plan and group's total, and counts them alone.
+pub fn set_apart(totals: [Headcount], named: [Segment]) -> List<Headcount> {
+  var taken = Map<Segment, Int>()
+  for user in named { taken.increment(user.unnamed()) }
+
+  rest = totals.map(total => Headcount {
+    ..total,
+    users: total.users - (taken.get(total.segment) else 0),
+  })
+
+  rest + named.map(segment => Headcount { segment, users: 1 })
+}
 
 // The plans and the groups that a user may be in.
 pub data Catalog { plans: List<Plan>, groups: List<Group> }
