@@ -17,7 +17,10 @@ import ./switches
 import ./users
 
 pub fn add_routes(edit router: http.Router<Text>) {
-  router.query("POST /switches/:name/preview", preview)
+  router.with(
+    http.Options { max_body: switches.max_edit_size },
+    large => large.query("POST /switches/:name/preview", preview),
+  )
 }
 
 // A page is short, since each user on it may list every feature.

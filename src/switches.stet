@@ -15,13 +15,19 @@ import ./stored_board
 import ./users
 
 pub fn add_routes(edit router: http.Router<Text>) {
-  router.change("PUT /switches/:name", put_switch)
+  router.with(
+    http.Options { max_body: max_edit_size },
+    large => large.change("PUT /switches/:name", put_switch),
+  )
   router.change("DELETE /switches/:name", delete_switch)
 }
 
 const max_switches = 500
 const max_prerequisites = 50
 const max_named_users = 50
+
+// The largest switch takes 105 KB, if the client escapes every character of its users' ids.
+pub const max_edit_size = 128 << 10
 
 pub data NamedSwitch is Json { name: Name, switch: Flat<WrittenSwitch> }
 

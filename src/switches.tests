@@ -193,3 +193,13 @@ test "a user who's deleted just as a switch comes to name them ends up on no lis
     expect lists_of("a") == ""
   })
 }
+
+test "50 of the longest ids fit in an edit, even if the client escapes every character" {
+  with_shop(() => {
+    ids = List.filled_by(50, at => "{at}".pad_start(255, '<'))
+    for id in ids { place_user(id.percent_encode(), "free", 1) }
+    body = switch_json(include: json.encode(ids).replace("<", `\u003c`))
+    expect developer().post("/switches/labs/preview", body).status() == 200
+    expect try_switch("labs", body).int_at("include.size") == 50
+  })
+}
