@@ -49,6 +49,30 @@ def check_pages(users):
     call("DELETE", "/switches/saved", status=204)
 
 
+def check_named_users(users):
+    """Each switch includes 25 users and excludes 25, and Postgres last counted them at the first."""
+    ids = draw.sample([user for user, _, _ in users], 100 * 50)
+    for at in range(100):
+        include, exclude = ids[at * 50:at * 50 + 25], ids[at * 50 + 25:at * 50 + 50]
+        switch = {"plans": [PLANS[-1]], "groups": "all", "requires": {},
+                  "include": include, "exclude": exclude}
+        quickly("PUT", "/switches/s{}", at, body=switch)
+        if at == 0:
+            psql("analyze switch, named_user")
+
+    audience = [user for user, plan, _ in users
+                if user in include or (plan == PLANS[-1] and user not in exclude)]
+    assert quickly("GET", "/switches/s99")["audience"] == len(audience)
+    listed = quickly("GET", "/switches/s99/audience?limit=100")
+    preview = quickly("POST", "/switches/new/preview", body=switch)
+    for page in [listed, preview["users"]]:
+        assert [user["id"] for user in page["items"]] == audience[:100]
+    assert quickly("GET", "/retirements")["retirements"] == []
+    assert quickly("GET", "/users/{}/features/s99", include[0]) == {"on": True}
+    for at in range(100):
+        quickly("DELETE", "/switches/s{}", at, status=204)
+
+
 def check_dropping(name, listed, used):
     for kept in [some_of(listed) for _ in range(4)] + [set()]:
         if used - kept:
@@ -60,6 +84,7 @@ def check_dropping(name, listed, used):
 
 def check_routes(users):
     check_pages(users)
+    check_named_users(users)
     check_dropping("plans", PLANS, {plan for _, plan, _ in users})
     check_dropping("groups", GROUPS, {group for _, _, group in users})
 

@@ -60,6 +60,34 @@ def check_opposite_batches():
         assert call("GET", "/users")["items"] == users
 
 
+def check_named_users():
+    """One switch's lists are replaced while some of the users on them are moved and deleted."""
+    ids = [f"u{n:03}" for n in range(50)]
+    users = [{"id": user, "plan": "free", "group": 2} for user in ids]
+
+    def name(listed):
+        call("PUT", "/switches/labs", body={"plans": [], "groups": [], "requires": {},
+                                            "include": listed[::2], "exclude": listed[1::2]})
+
+    for _ in range(30):
+        call("POST", "/users", body={"users": users}, status=204)
+        name(ids)
+        deleted, kept = ids[:3], ids[3:]
+        lists = overlapping_lists(kept)
+        with ThreadPoolExecutor(10) as callers:
+            calls = [callers.submit(name, listed) for listed in lists]
+            calls += [callers.submit(call, "DELETE", "/users/{}", user, status=204)
+                      for user in deleted]
+            calls += [callers.submit(call, "POST", "/users", body={"users": users[3:]}, status=204)]
+        for each in calls:
+            each.result()
+        assert DEADLOCK not in LOG.read_text(), "naming users deadlocked"
+
+        saved = call("GET", "/switches/labs")
+        assert (saved["include"], saved["exclude"]) \
+            in [(sorted(listed[::2]), sorted(listed[1::2])) for listed in lists]
+
+
 with LOG.open("w") as log, running(log):
     check_drawn_lists("groups", GROUPS)
     check_drawn_lists("plans", PLANS)
@@ -67,3 +95,4 @@ with LOG.open("w") as log, running(log):
     call("PUT", "/groups", body={"groups": GROUPS})
     check_drawn_batches()
     check_opposite_batches()
+    check_named_users()
