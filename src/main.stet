@@ -46,7 +46,7 @@ fn add_routes(edit router: http.Router<Text>) {
   switches.add_routes(edit router)
   features.add_routes(edit router)
 
-  // These work out every switch for every plan and group, which takes about a second at the limits.
+  // These work out every switch for every segment, which takes a second or two at the limits.
   router.with(http.Options { cpu: max_analysis_time }, heavy => {
     audiences.add_routes(edit heavy)
     previews.add_routes(edit heavy)

@@ -67,6 +67,11 @@ spec fn describes(items: [UserImpact], listed: [User], before: Board, after: Boa
   }
 }
 
+// A user is told apart from their plan and group if they're named before the edit, or after it.
+spec fn are_named(ids: Set<UserId>, before: Board, after: Board) -> Bool {
+  every id: UserId { ids.has(id) == (before.names(id) or after.names(id)) }
+}
+
 fn preview(
   _: Developer,
   edit tx: Tx,
@@ -81,10 +86,10 @@ fn preview(
       any switches.edited returned will_be {
         will_be.is_edit_of(was, name, sent.switch())
           and any users.headcounts(_, ids) returned counted {
-            ids == was.named_users().union(will_be.named_users())
+            are_named(ids, was, will_be)
               and has_totals(result.features, was, will_be, counted)
               and any users.page_in(_, segments, apart, _) returned listed {
-                apart == ids
+                are_named(apart, was, will_be)
                   and are_affected(segments, was, will_be, counted)
                   and describes(result.users.items, listed.items, was, will_be)
               }
@@ -95,11 +100,31 @@ fn preview(
 
   before = stored_board.load(edit tx)
   after = switches.edited(edit tx, before, name, sent.switch())
-  named = before.named_users().union(after.named_users())
-  compared = compare(request, before, after, users.headcounts(edit tx, named))
+  named = named_on_either(before, after)
+  headcounts = users.headcounts(edit tx, named)
+  compared = compare(request, before, after, headcounts)
   page = users.page_in(edit tx, compared.affected, named, paging.page())
   items = impacts_on(request, page.items, before, after)
-  Preview { features: changed_features(compared.impacts), users: Page { items, next: page.next } }
+  features = changed_features(compared.impacts)
+  prove after.is_edit_of(before, name, sent.switch())
+  prove has_totals(features, before, after, headcounts)
+  prove any users.headcounts(_, ids) returned counted {
+    are_named(ids, before, after) and identical(counted, headcounts)
+  }
+
+  prove any users.page_in(_, segments, apart, _) returned listed {
+    are_named(apart, before, after)
+      and are_affected(segments, before, after, headcounts)
+      and describes(items, listed.items, before, after)
+  }
+
+  Preview { features, users: Page { items, next: page.next } }
+}
+
+fn named_on_either(before: Board, after: Board) -> Set<UserId> {
+  claim are_named(result, before, after)
+
+  before.named_users().union(after.named_users())
 }
 
 fn compare(

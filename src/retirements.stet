@@ -9,7 +9,7 @@ import ./core/audience { is_on }
 import ./core/board { Board, needs }
 import ./core/names { Name }
 import ./core/redundancy { Replacement, says_on }
-import ./core/retirement { Suggestion, are_all_suggestions }
+import ./core/retirement { Suggestion, are_all_suggestions, is_among }
 import ./core/segments { Segment }
 import ./stored_board
 import ./switches { NamedSwitch }
@@ -73,8 +73,8 @@ fn retire(developer: Developer, edit tx: Tx, name: Name, wanted: Retirement) -> 
     any stored_board.load returned board {
       any users.all_segments(_, named) returned all {
         named == board.named_users() and every other, _ in saved.switches {
-          other != name and every segment in all {
-            is_on(saved, other, segment) == is_on(board, other, segment)
+          other != name and every user: Segment {
+            if is_among(user, all, board) { is_on(saved, other, user) == is_on(board, other, user) }
           }
         }
       }

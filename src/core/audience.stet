@@ -1,5 +1,5 @@
 // Who really gets each feature, once its prerequisites have been followed.
-import ./board { Board }
+import ./board { Board, prerequisites_come_first }
 import ./names { Name, UserId }
 import ./segments { Headcount, Segment }
 import ./switch { Switch }
@@ -20,6 +20,68 @@ pub spec fn is_on(board: Board, name: Name, segment: Segment) -> Bool {
   switch = board.switches.get(name) else return false
   covers(switch, segment) and every required, state in switch.requires {
     is_on(board, required, segment) == (state is :on)
+  }
+}
+
+pub proof fn excluded_user_never_gets_it(board: Board, name: Name, user: Segment, id: UserId) {
+  require user.user == some(id) and board.switches.has(name)
+  require board.switches[name].exclude.has(id)
+  claim not is_on(board, name, user)
+}
+
+// The boards are the same, apart from where they name users other than this segment's.
+pub spec fn differ_only_for_others(first: Board, second: Board, segment: Segment) -> Bool {
+  every name, _ in second.switches { first.switches.has(name) }
+    and every name, one in first.switches {
+      second.switches.get(name) is some(other)
+        and identical(one.plans, other.plans)
+        and identical(one.groups, other.groups)
+        and identical(one.requires, other.requires)
+        and if segment.user is some(id) {
+          one.include.has(id) == other.include.has(id)
+            and one.exclude.has(id) == other.exclude.has(id)
+        }
+    }
+}
+
+// Including or excluding one user never changes what any other user gets.
+pub proof fn naming_others_changes_nothing(
+  first: Board,
+  second: Board,
+  name: Name,
+  segment: Segment,
+) {
+  require differ_only_for_others(first, second, segment)
+  claim is_on(first, name, segment) == is_on(second, name, segment)
+  decreases first.rank(name)
+
+  if first.switches.has(name) {
+    prove every required, _ in first.switches[name].requires {
+      is_on(first, required, segment) == is_on(second, required, segment)
+    } by {
+      prerequisites_come_first(first, name, required)
+      naming_others_changes_nothing(first, second, required, segment)
+    }
+  }
+}
+
+pub spec fn is_unnamed(board: Board, segment: Segment) -> Bool {
+  if segment.user is some(id) { not board.names(id) }
+}
+
+// So a user whom no switch names can be counted with the rest of their plan and group.
+pub proof fn unnamed_users_are_alike(board: Board, name: Name, user: Segment) {
+  require is_unnamed(board, user)
+  claim is_on(board, name, user) == is_on(board, name, user.unnamed())
+  decreases board.rank(name)
+
+  if board.switches.has(name) {
+    prove every required, _ in board.switches[name].requires {
+      is_on(board, required, user) == is_on(board, required, user.unnamed())
+    } by {
+      prerequisites_come_first(board, name, required)
+      unnamed_users_are_alike(board, required, user)
+    }
   }
 }
 
@@ -115,14 +177,43 @@ fn covered(switch: Switch, segments: [Segment], positions: Positions) -> List<Bo
 
   var row =
     segments.map(segment => switch.plans.has(segment.plan) and switch.groups.has(segment.group))
-  set_users(edit row, positions, switch.include, true)
-  set_users(edit row, positions, switch.exclude, false)
+  set_users(edit row, segments, positions, switch.include, true)
+  set_users(edit row, segments, positions, switch.exclude, false)
   row
 }
 
-fn set_users(edit row: [Bool], positions: Positions, ids: Set<UserId>, is_covered: Bool) {
+fn set_users(
+  edit row: [Bool],
+  segments: [Segment],
+  positions: Positions,
+  ids: Set<UserId>,
+  is_covered: Bool,
+) {
+  proved require row.size == segments.size and are_positions(positions, segments)
+  claim row.size == segments.size
+  claim every at, segment in segments {
+    row[at] == if segment.user is some(id) and ids.has(id) { is_covered } else { (old row)[at] }
+  }
+
   for id in ids {
-    for at in positions.get(id) else continue { row[at] = is_covered }
+    invariant every at, segment in segments {
+      row[at]
+        == if segment.user is some(done) and ids.has(done) and not _rest.has(done) {
+          is_covered
+        } else {
+          (old row)[at]
+        }
+    }
+
+    found = positions.get(id) else continue
+    spec before = row
+    for done, at in found {
+      invariant every other in 0..row.size {
+        row[other] == if found[..done].has(other) { is_covered } else { before[other] }
+      }
+
+      row[at] = is_covered
+    }
   }
 }
 

@@ -98,7 +98,16 @@ pub fn Board.named_users(self) -> Set<UserId> {
   claim every id: UserId { result.has(id) == @names(id) }
 
   var ids = Set<UserId>()
-  for _, switch in @switches { ids.add_all(switch.named_users()) }
+  for _, switch in @switches {
+    invariant every id in ids { @names(id) }
+    invariant every name, done in @switches {
+      _rest.has(name) or every id: UserId {
+        if done.include.has(id) or done.exclude.has(id) { ids.has(id) }
+      }
+    }
+
+    ids.add_all(switch.named_users())
+  }
 
   ids
 }

@@ -2,7 +2,7 @@
 part proofs/retirement
 
 import json { Json }
-import ./audience { covers, is_on }
+import ./audience { covers, is_on, is_unnamed, unnamed_users_are_alike }
 import ./board { Board, is_chain, is_circle, needs, prerequisites_come_first }
 import ./names { Group, Name, Plan, UserId }
 import ./redundancy { Replacement, is_candidate, replaces, says_on }
@@ -111,6 +111,12 @@ pub fn suggest(board: Board, segments: [Segment]) -> List<Suggestion> {
   shown
 }
 
+// The segments have this user's own, or else no switch names them and it has their plan and
+// group's.
+pub spec fn is_among(user: Segment, segments: [Segment], board: Board) -> Bool {
+  segments.has(user) or (is_unnamed(board, user) and segments.has(user.unnamed()))
+}
+
 // Someone who follows a suggestion by hand makes its edits one at a time, and then deletes the
 // switch. No feature changes at any point on the way, whatever their order.
 pub proof fn editing_by_hand_changes_nothing(
@@ -127,12 +133,17 @@ pub proof fn editing_by_hand_changes_nothing(
   }
 
   claim every name, _ in after.switches {
-    every segment in segments { is_on(after, name, segment) == is_on(before, name, segment) }
+    every user: Segment {
+      if is_among(user, segments, before) { is_on(after, name, user) == is_on(before, name, user) }
+    }
   }
 
+  fits_every_user(shown.replacement, before, shown.name, segments)
   prove every name, switch in after.switches {
-    every segment in segments {
-      is_met(switch, before, segment) == is_on(before, name, segment)
+    every user: Segment {
+      if is_among(user, segments, before) {
+        is_met(switch, before, user) == is_on(before, name, user)
+      }
     }
   } by {
     if not identical(switch, before.switches[name]) {
@@ -141,7 +152,9 @@ pub proof fn editing_by_hand_changes_nothing(
   }
 
   prove every name, _ in after.switches {
-    every segment in segments { is_on(after, name, segment) == is_on(before, name, segment) }
+    every user: Segment {
+      if is_among(user, segments, before) { is_on(after, name, user) == is_on(before, name, user) }
+    }
   } by {
     all_answers_stay(after, before, name)
   }
@@ -198,7 +211,11 @@ pub fn retire(board: Board, name: Name, replacement: Replacement, segments: [Seg
 
   claim if succeeds and result is some(after) {
     every other, _ in after.switches {
-      every segment in segments { is_on(after, other, segment) == is_on(board, other, segment) }
+      every user: Segment {
+        if is_among(user, segments, board) {
+          is_on(after, other, user) == is_on(board, other, user)
+        }
+      }
     }
   }
 
@@ -219,6 +236,7 @@ pub fn retire(board: Board, name: Name, replacement: Replacement, segments: [Seg
 
   if not redundancy.can_replace(replacement, board, name, segments) { return none }
 
+  proof fits_every_user(replacement, board, name, segments)
   var remaining = Switches()
   for other, _ in board.switches {
     invariant every done: Name {
@@ -242,7 +260,9 @@ pub fn retire(board: Board, name: Name, replacement: Replacement, segments: [Seg
       }
     }
 
-    invariant every segment in segments { agrees(remaining, board, segment) }
+    invariant every user: Segment {
+      if is_among(user, segments, board) { agrees(remaining, board, user) }
+    }
 
     if other != name {
       remaining[other] = rewritten(board, other, name, replacement)
@@ -252,7 +272,9 @@ pub fn retire(board: Board, name: Name, replacement: Replacement, segments: [Seg
   proof no_circle_is_made(remaining, board, name)
   after = Board(remaining)
   prove every other, _ in after.switches {
-    every segment in segments { is_on(after, other, segment) == is_on(board, other, segment) }
+    every user: Segment {
+      if is_among(user, segments, board) { is_on(after, other, user) == is_on(board, other, user) }
+    }
   } by {
     all_answers_stay(after, board, other)
   }

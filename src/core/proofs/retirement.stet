@@ -93,3 +93,19 @@ proof fn edit_keeps_answers(
 
   all_prerequisites_come_first(board)
 }
+
+proof fn fits_every_user(replacement: Replacement, board: Board, name: Name, segments: [Segment]) {
+  require replaces(replacement, board, name, segments)
+  claim every user: Segment {
+    if is_among(user, segments, board) {
+      says_on(replacement, board, user) == is_on(board, name, user)
+    }
+  } by {
+    if is_unnamed(board, user) {
+      unnamed_users_are_alike(board, name, user)
+      if replacement is :same_as(other) | :opposite_of(other) {
+        unnamed_users_are_alike(board, other.switch, user)
+      }
+    }
+  }
+}
