@@ -35,6 +35,8 @@ None.
 - A `PUT` or a preview gets 422 if it names more than 50 users (`too_many_users`), has ids in both
   lists (`included_and_excluded`) or ids that aren't users (`unknown_user`). The last two list them
   all, sorted, in `users`. If several refusals apply, it may get any.
+- An `include` or `exclude` that's null gets 400. The body of a switch's `PUT` or preview may be up
+  to 128 KiB, which any switch fits in, and a larger one gets 413.
 - A user who's moved stays on their lists. One who's deleted is taken off them all, and is never
   refused for that.
 - `"all"` includes plans and groups that are listed later.

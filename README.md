@@ -5,7 +5,9 @@ which features a user gets, shows each feature's real audience, previews who wou
 from an edit, and finds the switches that you can retire.
 
 Each user has one plan and one numbered group. A switch is on for a user if it covers their plan,
-covers their group, and each switch that it requires is on or off for them as required.
+covers their group, and each switch that it requires is on or off for them as required. A switch can
+also name users. It covers one whom it includes whatever their plan and group, though they still
+need its prerequisites, and it never covers one whom it excludes.
 
 ## Running it
 
@@ -57,6 +59,12 @@ Now `cart` decides nothing. Change your app to use the replacement in its place,
     dev POST /switches/cart/retire '{"replacement": {"kind": "always_on"}}'
     # {"edited":[{"name":"one-click","plans":"all","groups":[1],"requires":{}}]}
 
+Open a feature to every pro user and to Ann, but keep Bo on the old behavior:
+
+    dev PUT /switches/search '{"plans": ["pro"], "groups": "all", "requires": {}, "include": ["ann"], "exclude": ["bo"]}'
+    dev GET /switches/search/audience
+    # {"items":[{"id":"ann","plan":"free","group":1}]}
+
 ## Routes
 
 | Route | What it does |
@@ -64,7 +72,7 @@ Now `cart` decides nothing. Change your app to use the replacement in its place,
 | `GET /users/:id/features` | Every feature, and whether it's on. The app's token may call it |
 | `GET /users/:id/features/:name` | One feature, as `{"on": true}`. The app's token may call it |
 | `GET`, `PUT /plans` and `/groups` | Shows or replaces the list |
-| `GET`, `PUT`, `DELETE /users/:id` | Shows, adds or moves, or deletes a user |
+| `GET`, `PUT`, `DELETE /users/:id` | Shows, adds or moves, or deletes a user. Deleting takes them off every switch's lists |
 | `GET /users` | A page of users |
 | `POST /users` | Adds or moves `{"users": [{"id", "plan", "group"}, …]}`, all or none |
 | `GET /switches`, `/switches/:name` | Switches, each with its `audience` count |
@@ -76,35 +84,38 @@ Now `cart` decides nothing. Change your app to use the replacement in its place,
 | `GET /healthz` | Whether it's up. It needs no token |
 
 A page has `items`, and a `next` to pass as `?after=` if there are more. `?limit=` shortens it. A
-refusal has an `error` code and a `message`, and lists any `plans`, `groups` or `switches` at fault.
+refusal has an `error` code and a `message`, and lists any `plans`, `groups`, `switches` or `users`
+at fault. A `PUT` replaces the whole switch, so an `include` or `exclude` that's left out is emptied.
 
 A replacement's `kind` is `always_on`, `always_off`, or `same_as` or `opposite_of` a `switch` that it
 requires. Each switch that required the retired one loses that prerequisite, and its edit says what
 else happens: nothing (`drop_prerequisite`), it requires another (`require_instead`), or its plans
-are emptied, because its conditions could never be met (`cover_no_plans`). If you make
-the edits by hand, ask for the list again after each retirement, since two suggestions' edits may
-clash.
+and its `include` are emptied, because its conditions could never be met (`cover_no_plans`). If you
+make the edits by hand, send the rest of each switch back as it was, with its lists. Ask for the
+suggestions again after each retirement, since two suggestions' edits may clash.
 
-The limits are 20 plans, 1,000 groups, 500 switches, 50 prerequisites for each switch, and 1,000
-users in one `POST`. There's no limit on users, but a count, or a page of an audience or a preview,
-may read them all.
+The limits are 20 plans, 1,000 groups, 500 switches, 50 prerequisites and 50 named users for each
+switch, and 1,000 users in one `POST`. There's no limit on users, but a count, or a page of an
+audience or a preview, may read them all. So may suggesting and retiring, once anyone is named.
 
 ## What's proved, and what's tested
 
 These are proved of the calculations in src/core/, for any switches:
 - A user is told that a feature is on exactly when the rule at the top says so.
-- An audience count is the number of users in the plans and groups where that same rule says it's
-  on, given how many users each has.
+- An excluded user never gets that feature, and including or excluding one user never changes what
+  another gets. A user whom no switch names gets what the rest of their plan and group do.
+- An audience count is the number of users in the segments where that same rule says it's on, given
+  how many users each has. A segment is one named user, or the unnamed users of a plan and a group.
 - Switches with a circle or a missing prerequisite are never accepted. An edit is only refused as a
   circle if the one that's shown is real, and the search for one always ends.
-- A preview's totals, the plans and groups that it finds affected, and each user's gains and losses
-  are exactly the difference that adding or replacing a switch makes.
-- A switch is suggested exactly when a replacement gives the same answer for every listed plan and
-  group, once some are listed. It can then be retired, and that changes no remaining feature for any
-  of them.
+- A preview's totals, the segments that it finds affected, and each user's gains and losses are
+  exactly the difference that adding or replacing a switch makes.
+- A switch is suggested exactly when a replacement gives the same answer for every segment that it's
+  judged on, once there are some. It can then be retired, and that changes no remaining feature for
+  any user in them, named or not.
 - The edits that a suggestion shows are the ones that retiring makes. Making them by hand, in any
-  order, changes no feature for those plans and groups at any point on the way. That each such `PUT`
-  is accepted is only tested.
+  order, changes no feature for those users at any point on the way. That each such `PUT` is
+  accepted is only tested.
 
 These are proved of the routes:
 - Every route needs the developer's role, except `/healthz` and the two that say what a user gets,
@@ -114,28 +125,36 @@ These are proved of the routes:
   `APP_TOKEN`, and the app's with one that matches `APP_TOKEN`. Reading those settings, and the
   server's enforcing of the roles, are only tested.
 - The app's two routes reply just as the rule says, for the user and the switches that they loaded.
+  They ask for that user's place on the lists, and not for anyone else's.
 - The counts, the suggestions, and a preview's totals, gains and losses are those calculations'
-  answers for what was loaded. An audience or a preview asks the database for the users of just the
-  plans and groups that it reaches.
+  answers for what was loaded. Each asks for the named users apart from the rest, and a preview for
+  those who are named before the edit or after it. An audience or a preview asks the database for
+  the users of just the segments that it reaches.
 - A preview and a `PUT` both apply the edit that was sent, and no other, to the switches that were
   loaded.
 - Retiring only deletes the switch that was named, and only if the replacement gives the same answer
-  for every plan and group that was loaded. It first saves each switch that required it, with edits
-  that change no feature for any of those.
+  for every plan and group, and every named user, that was loaded. It first saves each switch that
+  required it, with edits that change no feature for any of those.
 
 These aren't proved of the saved rows, but the database checks them at each commit, whoever writes:
 - No prerequisites form a circle. Rows from before that check are searched once, on upgrading.
 - Each prerequisite, and each user's plan and group, exists.
+- Each named user exists, and is on only one of a switch's two lists.
 
 The rest is only tested: JSON, saving and loading, paging, the SQL that counts and lists users,
-keeping the plans and groups that switches name, and that a valid request is answered and not refused.
-- The whole service is compared with a plain model, on generated changes to switches, users, plans
-  and groups. The model reads every page, tries wrong replacements, and follows the edits that are
-  shown, both by request and by hand.
-- Two services whose users get the same features for different reasons have to give the app, and a
-  stranger, the same replies.
+taking named users out of their plan and group's total, the refusals of a switch's lists, keeping
+the plans and groups that switches name, and that a valid request is answered and not refused.
+- The whole service is compared with a plain model, on generated changes to switches, their lists,
+  users, plans and groups. The model reads every page, tries wrong replacements, and follows the
+  edits that are shown, both by request and by hand.
+- Two services whose users get the same features for different reasons, such as being named, have
+  to give the app, and a stranger, the same replies.
 - Other tests race edits and reads, write circles straight to the tables, interrupt a retirement
   with crashes and lost replies, search for a request that gets a 500, and run the built program at
   all of its limits.
 - Scripts send it overlapping lists of users, plans and groups at once, which mustn't deadlock, and
   time its routes with 300,000 users. The second needs `psql`.
+- slow/largest_named.py times the routes at every limit, with 100,000 users and 25,000 of them named.
+  It takes three minutes, so `stet test` doesn't run it. After `stet build`, run it on a new database:
+
+      DATA=$(mktemp -d) PROGRAM=tmp/main URL=http://127.0.0.1:8080 kit/bin/with-database slow/largest_named.py

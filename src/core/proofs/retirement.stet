@@ -103,6 +103,8 @@ proof fn fits_every_user(replacement: Replacement, board: Board, name: Name, seg
   } by {
     if is_unnamed(board, user) {
       unnamed_users_are_alike(board, name, user)
+
+      // The replacement can't tell them from the rest of their plan and group either.
       if replacement is :same_as(other) | :opposite_of(other) {
         unnamed_users_are_alike(board, other.switch, user)
       }
