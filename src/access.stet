@@ -79,7 +79,11 @@ Users is tables.Unowned {
   Public = User
 }
 
-pub fn User.segment(self) -> Segment { Segment { plan: @plan, group: @group, user: @id } }
+pub fn User.segment(self) -> Segment {
+  claim result.plan == @plan and result.group == @group and result.user == some(@id)
+
+  Segment { plan: @plan, group: @group, user: @id }
+}
 
 pub fn users() -> sql.Rows<User> { Users.readable() }
 

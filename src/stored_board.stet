@@ -16,7 +16,7 @@ fn cover_of<T: Key + Copy>(column: List<T>?) -> Cover<T> {
 pub fn load(edit tx: Tx) -> Board { load_naming(edit tx, access.named_users()) }
 
 // Leaves every other user off the lists, so this board is only right for that user, and mustn't be
-// saved. It takes no longer to load however many are named.
+// saved. It takes no longer to load however many others are named.
 pub fn load_for(edit tx: Tx, id: UserId) -> Board {
   load_naming(edit tx, access.named_users().where("user_id = {id}"))
 }

@@ -5,7 +5,11 @@ import ./names { Group, Plan, UserId }
 pub data Segment { plan: Plan, group: Group, user: UserId? = none }
 
 // The segment that its users would be in if no switch named them.
-pub fn Segment.unnamed(self) -> Segment { Segment { plan: @plan, group: @group } }
+pub fn Segment.unnamed(self) -> Segment {
+  claim result.plan == @plan and result.group == @group and result.user is none
+
+  Segment { plan: @plan, group: @group }
+}
 
 // How many users a segment has.
 pub data Headcount { segment: Segment, users: Size }

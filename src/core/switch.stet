@@ -62,6 +62,12 @@ pub fn Switch.written(self) -> WrittenSwitch {
 }
 
 pub fn WrittenSwitch.switch(self) -> Switch {
+  claim identical(result.plans, @plans) and identical(result.groups, @groups)
+  claim identical(result.requires, @requires)
+  claim every id: UserId {
+    result.include.has(id) == @include.has(id) and result.exclude.has(id) == @exclude.has(id)
+  }
+
   Switch {
     plans: @plans,
     groups: @groups,
