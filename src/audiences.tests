@@ -1,6 +1,8 @@
+import json
 import keys
 import server/scenarios
-import ./scene { app, developer, place_user, set_switch, with_shop }
+import ./core/names { UserId }
+import ./scene { app, developer, place_user, set_switch, with_catalog, with_shop }
 
 with scenarios
 with Keys, keys.KeyChecks = scene.fake_keys()
@@ -54,5 +56,24 @@ test "a named user is counted and listed apart from the others in their plan and
     place_user("ann", "team", 3)
     expect counts() == [("cart", 3), ("labs", 2), ("old-cart", 3), ("one-click", 1)]
     expect audience_of("one-click") == ["fay"]
+  })
+}
+
+// Lists of ids go to and from the database as arrays, which give some of these a meaning.
+test "a user can be named whatever their id" (drawn: [UserId; 4]) {
+  set_time_limit(120s)
+  odd: List<UserId> = ["NULL", "a,b", `{"}`, `\`, " a "]
+  ids = Set.of(odd + drawn.filter(id => id != "\u{fffd}")).keys().sorted()
+  with_catalog(() => {
+    for id in ids { place_user(id.percent_encode(), "free", 1) }
+    set_switch("labs", plans: "[]", include: json.encode(ids))
+    set_switch("search", exclude: json.encode(ids))
+    expect json.decode<List<UserId>>(developer().get("/switches/labs").json_at("include")) == ids
+    expect counts() == [("labs", ids.size), ("search", 0)]
+    expect audience_of("labs") == ids and audience_of("search").is_empty()
+    for id in ids {
+      expect app().get("/users/{id.percent_encode()}/features").json_at("features")
+        == `{"labs":true,"search":false}`
+    }
   })
 }
