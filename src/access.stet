@@ -94,7 +94,7 @@ pub fn writable_users(developer: Developer) -> sql.Writable<Users, sql.Everyone>
 pub type Switches {}
 
 // A list that's none covers all.
-pub data SwitchRow is Row { name: Name, plans: List<Plan>?, groups: List<Group>? }
+pub data SwitchRow is Row { name: Name, plans: List<Plan>?, groups: List<Group>?, is_kept: Bool }
 
 Switches is tables.Unowned {
   name = "switch"

@@ -87,5 +87,6 @@ pub Migrations is db.Schema {
         create index named_user_by_user on named_user (user_id)
         """,
     ),
+    db.step("add_is_kept", "alter table switch add column is_kept boolean not null default false"),
   ]
 }

@@ -128,3 +128,14 @@ test "a database from before users could be named opens with both lists empty" {
     expect developer().get("/switches/a").json_at("exclude") == `["ann"]`
   })
 }
+
+test "a database from before switches could be kept opens with none kept" {
+  inserts: List<Sql> = ["insert into switch (name) values ('a')"]
+  test_db.run(main.main, Migrations.steps[..9], autostart: false, inserts: inserts, () => {
+    upgrade()
+    expect developer().get("/switches/a").body
+      == `{"name":"a","plans":"all","groups":"all","requires":{},"audience":0}`
+    set_switch("a", keep: "true")
+    expect developer().get("/switches/a").json_at("keep") == "true"
+  })
+}

@@ -43,17 +43,19 @@ pub fn place_user(id: Str, plan: Str, group: Int) {
   expect developer().put("/users/{id}", body).status() == 200
 }
 
-// Each part is JSON. A list of users is left out unless it's given.
+// Each part is JSON. A list of users, or `keep`, is left out unless it's given.
 pub fn switch_json(
   plans: Str = `"all"`,
   groups: Str = `"all"`,
   requires: Str = `{}`,
   include: Str = "",
   exclude: Str = "",
+  keep: Str = "",
 ) -> Text {
   var members = "\"plans\":{plans},\"groups\":{groups},\"requires\":{requires}"
   if not include.is_empty() { members.add(",\"include\":{include}") }
   if not exclude.is_empty() { members.add(",\"exclude\":{exclude}") }
+  if not keep.is_empty() { members.add(",\"keep\":{keep}") }
   "\{{members}}"
 }
 
@@ -66,8 +68,10 @@ pub fn set_switch(
   requires: Str = `{}`,
   include: Str = "",
   exclude: Str = "",
+  keep: Str = "",
 ) {
-  expect try_switch(name, switch_json(plans, groups, requires, include, exclude)).status() == 200
+  body = switch_json(plans, groups, requires, include, exclude, keep)
+  expect try_switch(name, body).status() == 200
 }
 
 // Runs `scene` with a new cart for paying users in groups 1 and 2, and two switches that follow it.

@@ -33,7 +33,7 @@ fn load_naming(edit tx: Tx, named: sql.Rows<NamedUserRow>) -> Board {
         array_agg(user_id) filter (where is_included) as include,
         array_agg(user_id) filter (where not is_included) as exclude
       from {named} group by switch_name)
-    select name, plans, groups, lists.include, lists.exclude
+    select name, plans, groups, is_kept, lists.include, lists.exclude
     from {access.switches()} left join lists on switch_name = name order by name
     """)
 
@@ -45,6 +45,7 @@ fn load_naming(edit tx: Tx, named: sql.Rows<NamedUserRow>) -> Board {
       requires: Map(),
       include: Set.of(row.include else []),
       exclude: Set.of(row.exclude else []),
+      is_kept: row.switch.is_kept,
     }
   }
 
@@ -59,12 +60,16 @@ fn load_naming(edit tx: Tx, named: sql.Rows<NamedUserRow>) -> Board {
 // Saves one of the board's switches. It takes the whole board, since that can't have a circle.
 pub fn save(developer: Developer, edit tx: Tx, board: Board, name: Name) {
   switch = board.switches[name]
+  (plans, groups) = (switch.plans.listed(), switch.groups.listed())
   rows.upsert(
     edit tx,
     access.writable_switches(developer),
-    [SwitchRow { name, plans: switch.plans.listed(), groups: switch.groups.listed() }],
+    [SwitchRow { name, plans, groups, is_kept: switch.is_kept }],
     key: row => row.name,
-    on_conflict: "(name) do update set plans = excluded.plans, groups = excluded.groups",
+    on_conflict: """
+      (name) do update
+      set plans = excluded.plans, groups = excluded.groups, is_kept = excluded.is_kept
+      """,
   )
 
   // The database searches for a circle from each row that's written, so the rest are left alone.

@@ -203,3 +203,42 @@ test "50 of the longest ids fit in an edit, even if the client escapes every cha
     expect try_switch("labs", body).int_at("include.size") == 50
   })
 }
+
+test "a switch is shown as kept until a PUT says false, or leaves that out" {
+  with_shop(() => {
+    expect try_switch("cart", switch_json(keep: "true")).body
+      == `{"name":"cart","plans":"all","groups":"all","requires":{},"keep":true}`
+    expect developer().get("/switches/cart").json_at("keep") == "true"
+    expect developer().get("/switches").json_at("switches.0.keep") == "true"
+
+    expect try_switch("cart", switch_json(keep: each("false", ""))).body
+      == `{"name":"cart","plans":"all","groups":"all","requires":{}}`
+    expect not developer().get("/switches").body.contains("keep")
+  })
+}
+
+test "keep has to be true or false" {
+  with_shop(() => {
+    set_switch("cart", keep: "true")
+    before = developer().get("/switches").body
+    for keep in ["null", "1", "0", `"yes"`, `"true"`, `""`, "[]", `{}`] {
+      body = switch_json(keep: keep)
+      expect try_switch("cart", body).status() == 400
+      expect developer().post("/switches/cart/preview", body).status() == 400
+    }
+
+    expect developer().get("/switches").body == before
+  })
+}
+
+test "a kept switch can be edited and deleted, and loses a user who is deleted" {
+  with_shop(() => {
+    set_switch("notice", keep: "true")
+    set_switch("notice", "[]", include: `["ann","bo"]`, exclude: `["cy"]`, keep: "true")
+    for id in ["ann", "cy"] { expect developer().delete("/users/{id}").status() == 204 }
+
+    expect developer().get("/switches/notice").body
+      == `{"name":"notice","plans":[],"groups":"all","requires":{},"include":["bo"],"keep":true,"audience":1}`
+    expect developer().delete("/switches/notice").status() == 204
+  })
+}

@@ -32,6 +32,7 @@ pub data Switch {
   requires: Map<Name, State>,
   include: Set<UserId> = Set(),
   exclude: Set<UserId> = Set(),
+  is_kept: Bool = false,
 }
 
 pub fn Switch.named_users(self) -> Set<UserId> { @include.union(@exclude) }
@@ -47,6 +48,7 @@ pub data WrittenSwitch {
   requires: Map<Name, State>,
   include: List<UserId> = [],
   exclude: List<UserId> = [],
+  keep: Bool = false,
 }
 
 pub WrittenSwitch is Json { omits_defaults = true }
@@ -58,12 +60,13 @@ pub fn Switch.written(self) -> WrittenSwitch {
     requires: @requires,
     include: @include.keys().sorted(),
     exclude: @exclude.keys().sorted(),
+    keep: @is_kept,
   }
 }
 
 pub fn WrittenSwitch.switch(self) -> Switch {
   claim identical(result.plans, @plans) and identical(result.groups, @groups)
-  claim identical(result.requires, @requires)
+  claim identical(result.requires, @requires) and result.is_kept == @keep
   claim every id: UserId {
     result.include.has(id) == @include.has(id) and result.exclude.has(id) == @exclude.has(id)
   }
@@ -74,6 +77,7 @@ pub fn WrittenSwitch.switch(self) -> Switch {
     requires: @requires,
     include: Set.of(@include),
     exclude: Set.of(@exclude),
+    is_kept: @keep,
   }
 }
 
