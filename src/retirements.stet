@@ -6,11 +6,12 @@ import server/http
 import server/verbs { Verbs }
 import ./access { Developer }
 import ./core/audience { is_on }
-import ./core/board { Board, needs }
+import ./core/board { Board, Flaw, needs }
 import ./core/names { Name }
 import ./core/redundancy { Replacement, says_on }
-import ./core/retirement { Suggestion, are_all_suggestions, is_among }
+import ./core/retirement { Refusal, Suggestion, are_all_suggestions, is_among }
 import ./core/segments { Segment }
+import ./refusals { listing }
 import ./stored_board
 import ./switches { NamedSwitch }
 import ./users
@@ -84,12 +85,13 @@ fn retire(developer: Developer, edit tx: Tx, name: Name, wanted: Retirement) -> 
   before = stored_board.load(edit tx)
   switches.require_switch(before, name)
   segments = users.all_segments(edit tx, before.named_users())
-  outcome = retirement.retire(before, name, wanted.replacement, segments) catch _ {
-    panic("`retire` is proved not to fail")
+  after = retirement.retire(before, name, wanted.replacement, segments) catch failure {
+    match failure {
+      Refusal(refusal) => fail conflict_for(refusal)
+      Flaw(_) => panic("`retire` is proved to leave no flaw")
+    }
   }
 
-  after =
-    outcome else fail error.conflict("that doesn't replace this switch", code: "not_replaceable")
   dependents = before.dependents(name)
   for at, dependent in dependents {
     invariant every done in dependents[..at] { stored_board.save(name: done) returned _ }
@@ -99,4 +101,15 @@ fn retire(developer: Developer, edit tx: Tx, name: Name, wanted: Retirement) -> 
 
   stored_board.delete(developer, edit tx, name)
   Retired { edited: dependents.map(dependent => switches.named(after, dependent)) }
+}
+
+fn conflict_for(refusal: Refusal) -> error.Error {
+  match refusal {
+    :kept => error.conflict("this switch is kept", code: "switch_kept")
+    :not_replaceable => error.conflict("that doesn't replace this switch", code: "not_replaceable")
+    :would_empty_kept(names) => {
+      conflict = error.conflict("that would empty these kept switches", code: "switch_kept")
+      listing(conflict, "switches", names)
+    }
+  }
 }

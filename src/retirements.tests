@@ -105,6 +105,89 @@ test "a suggestion that has gone stale is refused" {
   })
 }
 
+test "a kept switch isn't suggested, and is refused whatever the replacement" {
+  with_shop(() => {
+    set_switch("cart", keep: "true")
+    before = developer().get("/switches").body
+    expect suggestion_for("cart") is none
+    for replacement in [always_on, `{"kind":"always_off"}`, `{"kind":"same_as","switch":"gone"}`] {
+      refused = send_retirement("cart", replacement)
+      expect refused.status() == 409 and refused.text_at("error") == "switch_kept"
+    }
+
+    expect developer().get("/switches").body == before
+  })
+}
+
+test "a retirement that would empty kept switches isn't suggested, and its refusal lists them" {
+  with_shop(() => {
+    set_switch("cart")
+    set_switch("testers", "[]", requires: `{"cart":"off"}`, include: `["ann"]`, keep: "true")
+    set_switch("notice", `["pro"]`, requires: `{"cart":"off"}`, keep: "true")
+    set_switch("one-click", requires: `{"cart":"on"}`, keep: "true")
+    before = developer().get("/switches").body
+    expect suggestion_for("cart") is none
+
+    refused = send_retirement("cart", always_on)
+    expect refused.status() == 409 and refused.text_at("error") == "switch_kept"
+    expect refused.json_at("switches") == `["notice","testers"]`
+    expect send_retirement("cart", `{"kind":"always_off"}`).text_at("error") == "not_replaceable"
+    expect developer().get("/switches").body == before
+  })
+}
+
+test "a kept switch with no plans or included users to lose isn't in the way" {
+  with_shop(() => {
+    set_switch("cart")
+    set_switch("old-cart", "[]", "[1]", `{"cart":"off"}`, exclude: `["bo"]`, keep: "true")
+    expect suggestion_for("cart") is not none
+    expect send_retirement("cart", always_on).json_at("edited.0")
+      == `{"name":"old-cart","plans":[],"groups":[1],"requires":{},"exclude":["bo"],"keep":true}`
+  })
+}
+
+test "if a constant would empty a kept switch, a prerequisite that spares it is suggested" {
+  with_shop(() => {
+    set_switch("payments", keep: "true")
+    set_switch("cart", requires: `{"payments":"on"}`)
+    set_switch("old-cart", requires: `{"cart":"off"}`, keep: "true")
+    same_as = `{"kind":"same_as","switch":"payments"}`
+    expect developer().get("/retirements").json_at("retirements.0.replacement") == same_as
+    expect send_retirement("cart", always_on).text_at("error") == "switch_kept"
+    expect send_retirement("cart", same_as).json_at("edited.0")
+      == `{"name":"old-cart","plans":"all","groups":"all","requires":{"payments":"off"},"keep":true}`
+  })
+}
+
+test "a switch that's marked as kept during a retirement ends up as it was sent" {
+  set_time_limit(120s)
+  (name, requires) = each(("cart", `{}`), ("old-cart", `{"cart":"off"}`))
+  with_shop(() => {
+    scenarios.set_peer("sql", :slow(10ms))
+    var outcomes = Set<Int>()
+    for step in 0..10 {
+      set_switch("cart")
+      set_switch("old-cart", requires: `{"cart":"off"}`)
+      statuses = tasks.map_index(2, at => {
+        _ = tasks.sleep(if at == 0 { 150ms } else { 40ms * step })
+        if at == 0 { return send_retirement("cart", always_on).status() }
+        try_switch(name, switch_json(requires: requires, keep: "true")).status()
+      })
+
+      outcomes.add(statuses[0])
+      if name == "old-cart" and statuses[0] == 200 {
+        expect statuses[1] == 422  // Its prerequisite was gone by then.
+      } else {
+        now = developer().get("/switches/{name}")
+        expect statuses[1] == 200 and now.json_at("keep") == "true"
+        expect now.json_at("plans") == `"all"` and now.json_at("requires") == requires
+      }
+    }
+
+    expect outcomes == Set.of([200, 409])
+  })
+}
+
 test "a switch that comes to require one as it's retired is either edited or refused" {
   with_shop(() => {
     set_switch("cart")

@@ -44,19 +44,28 @@ pub spec fn replaces(
   }
 }
 
-// Returns a replacement for each switch that has one, and prefers a constant.
-pub fn suggestions(board: Board, segments: [Segment]) -> Map<Name, Replacement> {
-  claim every name, replacement in result { replaces(replacement, board, name, segments) }
+// Returns an allowed replacement for each switch that has one, and prefers a constant.
+pub fn suggestions(
+  board: Board,
+  segments: [Segment],
+  is_allowed: fn(Name, Replacement) -> Bool,
+) -> Map<Name, Replacement> {
+  claim every name, replacement in result {
+    replaces(replacement, board, name, segments) and is_allowed(name, replacement)
+  }
+
   claim every name: Name {
     every replacement: Replacement {
-      if replaces(replacement, board, name, segments) { result.has(name) }
+      if replaces(replacement, board, name, segments) and is_allowed(name, replacement) {
+        result.has(name)
+      }
     }
   }
 
   rows = audience.answers(board, segments)
   var found = Map<Name, Replacement>()
   for name, _ in board.switches {
-    if first_replacement(board, name, segments, rows) is some(replacement) {
+    if first_replacement(board, name, segments, rows, is_allowed) is some(replacement) {
       found[name] = replacement
     }
   }
@@ -82,19 +91,42 @@ spec fn has_rows(rows: Answers, board: Board, segments: [Segment]) -> Bool {
   }
 }
 
-fn first_replacement(board: Board, name: Name, segments: [Segment], rows: Answers) -> Replacement? {
+fn first_replacement(
+  board: Board,
+  name: Name,
+  segments: [Segment],
+  rows: Answers,
+  is_allowed: fn(Name, Replacement) -> Bool,
+) -> Replacement? {
   proved require board.switches.has(name) and has_rows(rows, board, segments)
-  claim if result is some(replacement) { replaces(replacement, board, name, segments) }
-  claim every replacement: Replacement {
-    if replaces(replacement, board, name, segments) { result is not none }
+  claim if result is some(replacement) {
+    replaces(replacement, board, name, segments) and is_allowed(name, replacement)
   }
 
-  if fits(:always_on, board, name, segments, rows) { return :always_on }
-  if fits(:always_off, board, name, segments, rows) { return :always_off }
+  claim every replacement: Replacement {
+    if replaces(replacement, board, name, segments) and is_allowed(name, replacement) {
+      result is not none
+    }
+  }
+
+  if fits(:always_on, board, name, segments, rows) and is_allowed(name, :always_on) {
+    return :always_on
+  }
+
+  if fits(:always_off, board, name, segments, rows) and is_allowed(name, :always_off) {
+    return :always_off
+  }
+
   for switch, _ in board.switches[name].requires {
     other = Prerequisite { switch }
-    if fits(:same_as(other), board, name, segments, rows) { return :same_as(other) }
-    if fits(:opposite_of(other), board, name, segments, rows) { return :opposite_of(other) }
+    if fits(:same_as(other), board, name, segments, rows) and is_allowed(name, :same_as(other)) {
+      return :same_as(other)
+    }
+
+    if fits(:opposite_of(other), board, name, segments, rows)
+        and is_allowed(name, :opposite_of(other)) {
+      return :opposite_of(other)
+    }
   }
 
   none

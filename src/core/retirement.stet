@@ -81,10 +81,59 @@ fn edits_for(board: Board, retired: Name, replacement: Replacement) -> Edits {
   edits
 }
 
+// It's kept, and its edit would take away plans or included users. That part of the edit can't be
+// skipped, since it's what leaves the feature off.
+pub spec fn is_in_the_way(switch: Switch, retired: Name, replacement: Replacement) -> Bool {
+  switch.is_kept
+    and switch.requires.has(retired)
+    and edit_for(switch, retired, replacement) is :cover_no_plans
+    and not (switch.plans is :only(plans) and plans.is_empty() and switch.include.is_empty())
+}
+
+fn kept_in_the_way(board: Board, retired: Name, replacement: Replacement) -> List<Name> {
+  claim every name: Name {
+    result.has(name)
+      == (board.switches.get(name) is some(switch) and is_in_the_way(switch, retired, replacement))
+  }
+
+  var found = List<Name>()
+  for name, switch in board.switches {
+    if not switch.is_kept or not switch.requires.has(retired) { continue }
+    if switch.plans.is_empty() and switch.include.is_empty() { continue }
+    if edit_for(switch, retired, replacement) is :cover_no_plans { found.push(name) }
+  }
+
+  found
+}
+
+// The switch isn't kept, and no kept one is in the way.
+pub spec fn spares_kept(replacement: Replacement, board: Board, name: Name) -> Bool {
+  board.switches.get(name) is some(retired)
+    and not retired.is_kept
+    and every _, switch in board.switches { not is_in_the_way(switch, name, replacement) }
+}
+
+fn is_allowed(replacement: Replacement, board: Board, name: Name) -> Bool {
+  claim result == spares_kept(replacement, board, name)
+
+  board.switches.get(name) is some(retired)
+    and not retired.is_kept
+    and kept_in_the_way(board, name, replacement).is_empty()
+}
+
+pub spec fn can_retire(
+  replacement: Replacement,
+  board: Board,
+  name: Name,
+  segments: [Segment],
+) -> Bool {
+  replaces(replacement, board, name, segments) and spares_kept(replacement, board, name)
+}
+
 pub data Suggestion is Json { name: Name, replacement: Replacement, edits: Edits }
 
 pub spec fn Suggestion.is_for(self, board: Board, segments: [Segment]) -> Bool {
-  replaces(@replacement, board, @name, segments)
+  can_retire(@replacement, board, @name, segments)
     and are_suggested(@edits, board, @name, @replacement)
 }
 
@@ -92,19 +141,20 @@ pub spec fn Suggestion.is_for(self, board: Board, segments: [Segment]) -> Bool {
 pub spec fn are_all_suggestions(list: [Suggestion], board: Board, segments: [Segment]) -> Bool {
   every shown in list { shown.is_for(board, segments) } and every name: Name {
     every replacement: Replacement {
-      if replaces(replacement, board, name, segments) {
+      if can_retire(replacement, board, name, segments) {
         any shown in list { shown.name == name }
       }
     }
   }
 }
 
-// Returns each switch that decides nothing, with the way to retire it.
+// Returns each switch that can be retired, with the way to retire it.
 pub fn suggest(board: Board, segments: [Segment]) -> List<Suggestion> {
   claim are_all_suggestions(result, board, segments)
 
+  found = redundancy.suggestions(board, segments, (name, each) => is_allowed(each, board, name))
   var shown = List<Suggestion>()
-  for name, replacement in redundancy.suggestions(board, segments) {
+  for name, replacement in found {
     shown.push(Suggestion { name, replacement, edits: edits_for(board, name, replacement) })
   }
 
@@ -198,43 +248,49 @@ fn rewritten(board: Board, name: Name, retired: Name, replacement: Replacement) 
   edited
 }
 
-// Returns the board without the switch, or none if the replacement isn't right for it.
-pub fn retire(board: Board, name: Name, replacement: Replacement, segments: [Segment]) -> Board? {
-  claim succeeds and (result is not none) == replaces(replacement, board, name, segments)
+pub type Refusal = kept | not_replaceable | would_empty_kept(List<Name>)
+
+// Returns the board without the switch.
+pub fn retire(board: Board, name: Name, replacement: Replacement, segments: [Segment]) -> Board {
+  claim succeeds == can_retire(replacement, board, name, segments)
 
   // Just that switch goes, and no remaining feature changes for anyone.
-  claim if succeeds and result is some(after) {
+  claim if succeeds {
     every other: Name {
-      after.switches.has(other) == (board.switches.has(other) and other != name)
+      result.switches.has(other) == (board.switches.has(other) and other != name)
     }
   }
 
-  claim if succeeds and result is some(after) {
-    every other, _ in after.switches {
+  claim if succeeds {
+    every other, _ in result.switches {
       every user: Segment {
         if is_among(user, segments, board) {
-          is_on(after, other, user) == is_on(board, other, user)
+          is_on(result, other, user) == is_on(board, other, user)
         }
       }
     }
   }
 
   // Only its dependents are edited, so only they have to be saved.
-  claim if succeeds and result is some(after) {
-    every other, switch in after.switches {
+  claim if succeeds {
+    every other, switch in result.switches {
       needs(board.switches, other, name) or identical(switch, board.switches[other])
     }
   }
 
   // They're edited just as the suggestion shows.
-  claim if succeeds and result is some(after) {
+  claim if succeeds {
     every other, shown in edits_for(board, name, replacement) {
-      after.switches.has(other)
-        and follows(after.switches[other], board.switches[other], name, shown)
+      result.switches.has(other)
+        and follows(result.switches[other], board.switches[other], name, shown)
     }
   }
 
-  if not redundancy.can_replace(replacement, board, name, segments) { return none }
+  if board.switches.get(name) is some(retired) and retired.is_kept { fail Refusal.kept }
+  if not redundancy.can_replace(replacement, board, name, segments) { fail Refusal.not_replaceable }
+
+  in_the_way = kept_in_the_way(board, name, replacement)
+  if not in_the_way.is_empty() { fail Refusal.would_empty_kept(in_the_way) }
 
   proof fits_every_user(replacement, board, name, segments)
   var remaining = Switches()

@@ -11,11 +11,11 @@ test "a switch that required an always-on switch to be off doesn't come on" {
     \{"done": \{"plans": "all", "groups": "all", "requires": \{}},
      "fallback": \{"plans": "all", "groups": "all", "requires": \{"done": "off"}}}
     """)
-  after = retire(board, "done", :always_on, everyone) else panic("it's on for everyone")
+  after = retire(board, "done", :always_on, everyone)
   expect after.switches
     == board_of(`{"fallback":{"plans":[],"groups":"all","requires":{}}}`).switches
-  expect retire(board, "done", :always_off, everyone) is none
-  expect retire(board, "absent", :always_off, everyone) is none
+  expect retire(board, "done", :always_off, everyone) fails Refusal.not_replaceable
+  expect retire(board, "absent", :always_off, everyone) fails Refusal.not_replaceable
 }
 
 // Four switches, each of which covers some of two plans and may require any of those before it.
@@ -42,11 +42,11 @@ test "on every small board, following any suggestion leaves the other features a
   var retired = 0
   for number in 0..3.pow(10) {
     board = small_board(number)
-    for name, replacement in redundancy.suggestions(board, everyone) {
-      after = retire(board, name, replacement, everyone) else panic("it was suggested")
+    for shown in suggest(board, everyone) {
+      after = retire(board, shown.name, shown.replacement, everyone)
       for segment in everyone {
         expect audience.features(after, segment)
-          == audience.features(board, segment).filter((other, _) => other != name)
+          == audience.features(board, segment).filter((other, _) => other != shown.name)
       }
 
       retired += 1

@@ -12,6 +12,8 @@ pub fn Cover.has<T: Key>(self, item: T) -> Bool {
   }
 }
 
+pub fn Cover.is_empty<T: Key>(self) -> Bool { self is :only(listed) and listed.is_empty() }
+
 // Returns none if it covers all.
 pub fn Cover.listed<T: Key + Copy>(self) -> List<T>? {
   if self is :only(listed) { listed.keys() } else { none }
