@@ -19,6 +19,7 @@ fn rule_json(rule: Rule) -> Text {
     ),
     json.encode(rule.included.keys()),
     json.encode(rule.excluded.keys()),
+    json.encode(rule.is_kept),
   )
 }
 
@@ -66,7 +67,7 @@ fn check_people(path: Str, members: Map<Label, Member>) {
 
 fn in_order(ids: Set<Label>) -> List<Label> { Label.all.filter(id => ids.has(id)) }
 
-data Lists is json.Json { include: List<Label>?, exclude: List<Label>? }
+data Extras is json.Json { include: List<Label>?, exclude: List<Label>?, keep: Bool? }
 
 // A list has to be in order, and left out if it's empty.
 fn ids_of(shown: List<Label>?) -> Set<Label> {
@@ -92,8 +93,14 @@ fn rule_at(reply: Reply, path: Str) -> Rule {
 
   for name, state in requires { rule.needs[label_of(name)] = state == "on" }
 
-  lists = json.decode<Lists>(reply.json_at(path)) catch _ { panic("those aren't lists of users") }
-  Rule { ..rule, included: ids_of(lists.include), excluded: ids_of(lists.exclude) }
+  extras = json.decode<Extras>(reply.json_at(path)) catch _ { panic("it's not a switch") }
+  expect extras.keep != some(false)
+  Rule {
+    ..rule,
+    included: ids_of(extras.include),
+    excluded: ids_of(extras.exclude),
+    is_kept: extras.keep is not none,
+  }
 }
 
 fn check_preview(ask: fn(Str) -> Reply, before: Model, after: Model) {
@@ -241,18 +248,35 @@ fn try_replacements(edit model: Model, label: Label) {
     return
   }
 
+  if model.rules[label].is_kept {
+    for substitute in every_substitute() {
+      refused = ask_to_retire(label, substitute)
+      expect refused.status() == 409 and refused.text_at("error") == "switch_kept"
+    }
+
+    return
+  }
+
   for wrong in every_substitute().filter(each => not model.can_use(each, label)) {
     refused = ask_to_retire(label, wrong)
     expect refused.status() == 409 and refused.text_at("error") == "not_replaceable"
   }
 
   right = every_substitute().filter(each => model.can_use(each, label))
-  retired = ask_to_retire(label, right.last() else return)
+  for harmful in right.filter(each => not model.harmed_by(each, label).is_empty()) {
+    refused = ask_to_retire(label, harmful)
+    expect refused.status() == 409 and refused.text_at("error") == "switch_kept"
+    expect list_at<Label>(refused, "switches") == model.harmed_by(harmful, label)
+  }
+
+  harmless = right.filter(each => model.harmed_by(each, label).is_empty())
+  retired = ask_to_retire(label, harmless.last() else return)
   before = copy model
   model.rules.swap_remove(label)
   for edited, rule in edited_rules(retired) { model.rules[edited] = rule }
 
   expect not model.is_required(label) and model.keeps_features_of(before)
+  expect model.keeps_setups_of(before)
 }
 
 fn edited_rules(retired: Reply) -> Map<Label, Rule> {
@@ -287,12 +311,16 @@ fn follow(edit model: Model, advice: Advice, way: Way) {
 
 fn check_advice(model: Model) {
   shown = all_advice()
-  expect shown.map(advice => advice.name)
-    == Label.all.filter(label => model.rules.has(label) and model.decides_nothing(label))
+  expect shown.map(advice => advice.name) == Label.all.filter(
+    label => model.rules.has(label)
+      and model.decides_nothing(label)
+      and not model.has_to_stay(label)
+  )
   for advice in shown {
     after = model.after_following(advice)
     expect model.can_use(advice.replacement, advice.name)
     expect not after.is_required(advice.name) and after.keeps_features_of(model)
+    expect after.keeps_setups_of(model)
   }
 }
 
@@ -412,10 +440,12 @@ test "the service agrees with a plain model" (
   compare_with_model(has_spares, first_rules, actions)
 }
 
-fn naming_nobody(rule: Rule) -> Rule { Rule { ..rule, included: Set(), excluded: Set() } }
+fn plain(rule: Rule) -> Rule {
+  Rule { ..rule, included: Set(), excluded: Set(), is_kept: false }
+}
 
-// Switches that name users can seldom be retired, so this reaches more retirements.
-test "the service agrees with the model while nobody is named" (
+// Switches that name users can seldom be retired, and kept ones never, so this retires more.
+test "the service agrees with the model while nobody is named and nothing is kept" (
   has_spares: Bool,
   first_rules: [Rule; 4],
   actions: Actions,
@@ -423,10 +453,10 @@ test "the service agrees with the model while nobody is named" (
   set_time_limit(5m)
   compare_with_model(
     has_spares,
-    first_rules.map(rule => naming_nobody(rule)),
+    first_rules.map(rule => plain(rule)),
     actions.map(action => {
       if action is :set_switch(label, rule) {
-        Action.set_switch(label, naming_nobody(rule))
+        Action.set_switch(label, plain(rule))
       } else {
         action
       }
@@ -465,6 +495,31 @@ test "each kind of replacement and edit agrees with the model, by request and by
       shown.first_where(advice => advice.name is :b) else panic("b decides nothing"),
       way,
     )
+    check_answers(model)
+  })
+}
+
+// If b requires a, it has two right replacements, and may have just one that spares c and d.
+test "retiring a switch that kept ones require agrees with the model" {
+  set_time_limit(5m)
+  retired = each(needing([]), needing([(:a, true)]), needing([(:a, false)]))
+  wanted = each(true, false)
+  kept = Rule { ..needing([(:b, wanted)]), is_kept: true }
+  both = Rule { ..needing([(:a, true), (:b, wanted)]), is_kept: true }
+  last = each(
+    both,
+    Rule { ..both, is_kept: false },
+    Rule { ..both, tiers: Set<Tier>(), excluded: Set.of([Label.a]) },
+    Rule { ..both, tiers: Set<Tier>(), included: Set.of([Label.a]) },
+  )
+
+  with_server(() => {
+    var model = first_model()
+    rules = [Rule { ..needing([]), is_kept: true }, retired, kept, last]
+    for at, label in Label.all { edit_switch(edit model, label, rules[at]) }
+
+    check_advice(model)
+    try_replacements(edit model, :b)
     check_answers(model)
   })
 }

@@ -21,6 +21,7 @@ pub data Rule {
   needs: Map<Label, Bool>,
   included: Set<Label> = Set(),
   excluded: Set<Label> = Set(),
+  is_kept: Bool = false,
 }
 
 pub fn Rule.named(self) -> Set<Label> { @included.union(@excluded) }
@@ -84,6 +85,7 @@ pub fn Model.known_part_of(self, rule: Rule) -> Rule {
     needs: rule.needs.filter((other, _) => @rules.has(other)),
     included: rule.included.difference(rule.excluded).filter(id => @members.has(id)),
     excluded: rule.excluded.difference(rule.included).filter(id => @members.has(id)),
+    is_kept: rule.is_kept,
   }
 }
 
@@ -163,6 +165,33 @@ pub fn Model.can_use(self, substitute: Substitute, label: Label) -> Bool {
   })
 }
 
+// Whether the rule's prerequisites could never be met, with the substitute in `label`'s place.
+fn Rule.is_ruled_out(self, substitute: Substitute, label: Label) -> Bool {
+  wanted = @needs.get(label) else return false
+  match substitute {
+    :always_on => not wanted
+    :always_off => wanted
+    :same_as(other) => @needs.get(other.switch) == some(not wanted)
+    :opposite_of(other) => @needs.get(other.switch) == some(wanted)
+  }
+}
+
+// The kept switches that would lose plans or included users.
+pub fn Model.harmed_by(self, substitute: Substitute, label: Label) -> List<Label> {
+  Label.all.filter(other => {
+    rule = @rules.get(other) else return false
+    has_setup = rule.tiers != some(Set<Tier>()) or not rule.included.is_empty()
+    rule.is_kept and has_setup and rule.is_ruled_out(substitute, label)
+  })
+}
+
+// It's kept, or each way of retiring it would harm a switch that is.
+pub fn Model.has_to_stay(self, label: Label) -> Bool {
+  right = every_substitute().filter(each => @can_use(each, label))
+  @rules[label].is_kept
+    or (not right.is_empty() and right.all(each => not @harmed_by(each, label).is_empty()))
+}
+
 pub fn Model.after_following(self, advice: Advice) -> Model {
   var after = copy self
   for name, step in advice.edits {
@@ -185,5 +214,12 @@ pub fn Model.after_following(self, advice: Advice) -> Model {
 pub fn Model.keeps_features_of(self, before: Model) -> Bool {
   @everyone().all(who => {
     @rules.all((label, _) => @gets(who, label) == before.gets(who, label))
+  })
+}
+
+// Each switch that was kept is still here, and only its prerequisites may have changed.
+pub fn Model.keeps_setups_of(self, before: Model) -> Bool {
+  before.rules.all((label, was) => {
+    not was.is_kept or (@rules.get(label) is some(now) and now == Rule { ..was, needs: now.needs })
   })
 }
