@@ -9,7 +9,9 @@ import ./core/audience { is_on }
 import ./core/board { Board, Flaw, needs }
 import ./core/names { Name }
 import ./core/redundancy { Replacement, says_on }
-import ./core/retirement { Refusal, Suggestion, are_all_suggestions, is_among }
+import ./core/retirement {
+  Refusal, Suggestion, are_all_suggestions, is_among, kept_switches_survive,
+}
 import ./core/segments { Segment }
 import ./refusals { listing }
 import ./stored_board
@@ -80,6 +82,17 @@ fn retire(developer: Developer, edit tx: Tx, name: Name, wanted: Retirement) -> 
         }
       }
     }
+  }
+
+  // It never deletes a kept switch, or saves one with another setup.
+  claim before stored_board.delete(_, _, deleted) {
+    any stored_board.load returned board {
+      board.switches.get(deleted) is some(switch) and not switch.is_kept
+    }
+  }
+
+  claim before stored_board.save(_, _, saved, _) {
+    any stored_board.load returned board { kept_switches_survive(saved, board) }
   }
 
   before = stored_board.load(edit tx)

@@ -65,6 +65,22 @@ pub proof fn naming_others_changes_nothing(
   }
 }
 
+// Marking a switch as kept, or unmarking it, changes no feature for any user.
+pub proof fn marking_changes_nothing(
+  before: Board,
+  after: Board,
+  marked: Name,
+  is_kept: Bool,
+  name: Name,
+  user: Segment,
+) {
+  require before.switches.has(marked)
+  require after.is_edit_of(before, marked, Switch { ..before.switches[marked], is_kept })
+  claim is_on(after, name, user) == is_on(before, name, user)
+
+  naming_others_changes_nothing(before, after, name, user)
+}
+
 pub spec fn is_unnamed(board: Board, segment: Segment) -> Bool {
   if segment.user is some(id) { not board.names(id) }
 }

@@ -151,6 +151,9 @@ pub spec fn are_all_suggestions(list: [Suggestion], board: Board, segments: [Seg
 // Returns each switch that can be retired, with the way to retire it.
 pub fn suggest(board: Board, segments: [Segment]) -> List<Suggestion> {
   claim are_all_suggestions(result, board, segments)
+  claim every shown in result {
+    board.switches.has(shown.name) and not board.switches[shown.name].is_kept
+  }
 
   found = redundancy.suggestions(board, segments, (name, each) => is_allowed(each, board, name))
   var shown = List<Suggestion>()
@@ -210,6 +213,41 @@ pub proof fn editing_by_hand_changes_nothing(
   }
 }
 
+// Nor does a suggestion tell them to change a kept switch's plans, groups or named users.
+pub proof fn editing_by_hand_spares_kept(
+  shown: Suggestion,
+  board: Board,
+  segments: [Segment],
+  name: Name,
+  edited: Switch,
+) {
+  require shown.is_for(board, segments) and shown.edits.has(name)
+  require board.switches[name].is_kept
+  require follows(edited, board.switches[name], shown.name, shown.edits[name])
+
+  spec was = board.switches[name]
+  claim every plan: Plan { edited.plans.has(plan) == was.plans.has(plan) }
+  claim every group: Group { edited.groups.has(group) == was.groups.has(group) }
+  claim edited.include == was.include and edited.exclude == was.exclude
+}
+
+// At most its prerequisites differ.
+pub spec fn has_same_setup(after: Switch, before: Switch) -> Bool {
+  after.plans == before.plans
+    and after.groups == before.groups
+    and after.include == before.include
+    and after.exclude == before.exclude
+    and after.is_kept == before.is_kept
+}
+
+pub spec fn kept_switches_survive(after: Board, before: Board) -> Bool {
+  every name, was in before.switches {
+    if was.is_kept {
+      after.switches.get(name) is some(now) and has_same_setup(now, was)
+    }
+  }
+}
+
 // Returns a remaining switch as it will be after the retirement.
 fn rewritten(board: Board, name: Name, retired: Name, replacement: Replacement) -> Switch {
   proved require board.switches.has(name) and is_candidate(replacement, board, retired)
@@ -221,6 +259,11 @@ fn rewritten(board: Board, name: Name, retired: Name, replacement: Replacement) 
       retired,
       edit_for(board.switches[name], retired, replacement),
     )
+  }
+
+  claim if board.switches[name].is_kept
+      and not is_in_the_way(board.switches[name], retired, replacement) {
+    has_same_setup(result, board.switches[name])
   }
 
   claim only_needs_earlier(result, board, name, retired)
@@ -253,6 +296,9 @@ pub type Refusal = kept | not_replaceable | would_empty_kept(List<Name>)
 // Returns the board without the switch.
 pub fn retire(board: Board, name: Name, replacement: Replacement, segments: [Segment]) -> Board {
   claim succeeds == can_retire(replacement, board, name, segments)
+  claim succeeds or fails Refusal
+  claim if board.switches.has(name) and board.switches[name].is_kept { fails Refusal.kept }
+  claim if succeeds { kept_switches_survive(result, board) }
 
   // Just that switch goes, and no remaining feature changes for anyone.
   claim if succeeds {
@@ -314,6 +360,10 @@ pub fn retire(board: Board, name: Name, replacement: Replacement, segments: [Seg
           edit_for(board.switches[done], name, replacement),
         )
       }
+    }
+
+    invariant every done, switch in remaining {
+      if board.switches[done].is_kept { has_same_setup(switch, board.switches[done]) }
     }
 
     invariant every user: Segment {
