@@ -32,7 +32,7 @@ def unnamed_switch(at):
 
 def switch(at):
     included = [user for user in NAMED[at] if user not in excluded(at)]
-    return unnamed_switch(at) | {"include": included, "exclude": excluded(at)}
+    return unnamed_switch(at) | {"include": included, "exclude": excluded(at), "keep": at % 2 == 1}
 
 
 def fill():
@@ -100,6 +100,7 @@ def check_edits():
     first, last = NAMES[0], NAMES[-1]
     retired = call("POST", "/switches/{}/retire", first, body={"replacement": {"kind": "always_on"}})
     assert [each["include"] + each["exclude"] for each in retired["edited"]] == NAMED[1:]
+    assert [each["name"] for each in retired["edited"] if "keep" in each] == NAMES[1::2]
     call("DELETE", "/users/{}", excluded(499)[0], status=204)
     assert call("GET", "/switches/{}", last)["exclude"] == excluded(499)[1:]
     call("DELETE", "/switches/{}", last, status=204)

@@ -13,15 +13,18 @@ def switch(requires, groups=GROUPS):
     return {"plans": PLANS, "groups": groups, "requires": {name: "on" for name in requires}}
 
 
+def prerequisites(at):
+    """Each switch requires the first, and the 49 before itself."""
+    return NAMES[:min(at, 1)] + NAMES[max(at - 49, 1):at]
+
+
 def fill():
     call("PUT", "/plans", body={"plans": PLANS})
     call("PUT", "/groups", body={"groups": GROUPS})
     for at in range(0, len(USERS), 1000):
         call("POST", "/users", body={"users": USERS[at:at + 1000]}, status=204)
-    # Each switch requires the first, and the 49 before itself.
     for at, name in enumerate(NAMES):
-        requires = NAMES[:min(at, 1)] + NAMES[max(at - 49, 1):at]
-        call("PUT", "/switches/{}", name, body=switch(requires))
+        call("PUT", "/switches/{}", name, body=switch(prerequisites(at)))
 
 
 def check_limits():
@@ -56,6 +59,23 @@ def retire(name, **replacement):
     return call("POST", "/switches/{}/retire", name, body={"replacement": replacement})["edited"]
 
 
+def check_kept():
+    """Ten switches are kept, and so is the last, which is in the way of all that it requires."""
+    for at in range(1, 11):
+        call("PUT", "/switches/{}", NAMES[at], body=switch(prerequisites(at)) | {"keep": True})
+    notice = switch([]) | {"requires": dict.fromkeys(NAMES[:50], "off"), "keep": True}
+    call("PUT", "/switches/{}", NAMES[-1], body=notice)
+
+    # Those that have a prerequisite can be replaced by it instead.
+    suggested = call("GET", "/retirements")["retirements"]
+    assert [each["name"] for each in suggested] == NAMES[11:-1]
+    assert [each["replacement"]["kind"] for each in suggested] \
+        == ["same_as"] * 39 + ["always_on"] * 449
+    refused = call("POST", "/switches/{}/retire", NAMES[0],
+                   body={"replacement": {"kind": "always_on"}}, status=409)
+    assert refused["switches"] == NAMES[-1:]
+
+
 def check_edits():
     """The database searches for a circle from each new prerequisite, and these add the most."""
     first, last = NAMES[0], NAMES[-1]
@@ -77,4 +97,5 @@ with running():
     fill()
     check_limits()
     check_answers()
+    check_kept()
     check_edits()
