@@ -65,6 +65,12 @@ Open a feature to every pro user and to Ann, but keep Bo on the old behavior:
     dev GET /switches/search/audience
     # {"items":[{"id":"ann","plan":"free","group":1}]}
 
+A kill switch decides nothing today, on purpose. Mark it as kept, and it's never suggested or retired:
+
+    dev PUT /switches/payments '{"plans": "all", "groups": "all", "requires": {}, "keep": true}'
+    dev POST /switches/payments/retire '{"replacement": {"kind": "always_on"}}'
+    # {"error":"switch_kept","message":"this switch is kept"}
+
 ## Routes
 
 | Route | What it does |
@@ -79,20 +85,26 @@ Open a feature to every pro user and to Ann, but keep Bo on the old behavior:
 | `PUT`, `DELETE /switches/:name` | Adds or replaces a switch, or deletes one that no other requires |
 | `GET /switches/:name/audience` | A page of the users who get the feature |
 | `POST /switches/:name/preview` | What that `PUT` would do: totals for each feature, and a page of users |
-| `GET /retirements` | The switches that decide nothing, each with its replacement and edits |
-| `POST /switches/:name/retire` | Makes those edits and removes the switch, or gets 409 if the replacement is no longer right |
+| `GET /retirements` | The switches that decide nothing and can be retired, each with its replacement and edits |
+| `POST /switches/:name/retire` | Makes those edits and removes the switch, or gets 409 if the replacement is no longer right, or a kept switch would be lost or emptied |
 | `GET /healthz` | Whether it's up. It needs no token |
 
 A page has `items`, and a `next` to pass as `?after=` if there are more. `?limit=` shortens it. A
 refusal has an `error` code and a `message`, and lists any `plans`, `groups`, `switches` or `users`
-at fault. A `PUT` replaces the whole switch, so an `include` or `exclude` that's left out is emptied.
+at fault. A `PUT` replaces the whole switch, so an `include` or `exclude` that's left out is emptied,
+and a `keep` that's left out is false.
 
 A replacement's `kind` is `always_on`, `always_off`, or `same_as` or `opposite_of` a `switch` that it
 requires. Each switch that required the retired one loses that prerequisite, and its edit says what
 else happens: nothing (`drop_prerequisite`), it requires another (`require_instead`), or its plans
 and its `include` are emptied, because its conditions could never be met (`cover_no_plans`). If you
-make the edits by hand, send the rest of each switch back as it was, with its lists. Ask for the
-suggestions again after each retirement, since two suggestions' edits may clash.
+make the edits by hand, send the rest of each switch back as it was, with its lists and its `keep`.
+Ask for the suggestions again after each retirement, since two suggestions' edits may clash.
+
+Retiring another switch may edit a kept switch's prerequisites, and nothing else of it. So if
+`cover_no_plans` would take plans or included users from a kept switch, that replacement isn't
+suggested, and asking for it gets 409 `switch_kept`, with the kept ones in `switches`. You can still
+edit or delete a kept switch yourself.
 
 The limits are 20 plans, 1,000 groups, 500 switches, 50 prerequisites and 50 named users for each
 switch, and 1,000 users in one `POST`. There's no limit on users, but a count, or a page of an
@@ -110,9 +122,12 @@ These are proved of the calculations in src/core/, for any switches:
   circle if the one that's shown is real, and the search for one always ends.
 - A preview's totals, the segments that it finds affected, and each user's gains and losses are
   exactly the difference that adding or replacing a switch makes.
-- A switch is suggested exactly when a replacement gives the same answer for every segment that it's
-  judged on, once there are some. It can then be retired, and that changes no remaining feature for
-  any user in them, named or not.
+- A switch is suggested exactly when it isn't kept, and a replacement that empties no kept switch
+  gives the same answer for every segment that it's judged on, once there are some. It can then be
+  retired, and that changes no remaining feature for any user in them, named or not.
+- A kept switch is never suggested or retired. Retiring another leaves it kept, with the same plans,
+  groups and named users, and no suggestion shows an edit that would change those.
+- Marking a switch as kept, or unmarking it, changes no feature for any user.
 - The edits that a suggestion shows are the ones that retiring makes. Making them by hand, in any
   order, changes no feature for those users at any point on the way. That each such `PUT` is
   accepted is only tested.
@@ -135,6 +150,8 @@ These are proved of the routes:
 - Retiring only deletes the switch that was named, and only if the replacement gives the same answer
   for every plan and group, and every named user, that was loaded. It first saves each switch that
   required it, with edits that change no feature for any of those.
+- Retiring never deletes a switch that was loaded as kept, and only saves one as kept, with the
+  plans, groups and named users that were loaded.
 
 These aren't proved of the saved rows, but the database checks them at each commit, whoever writes:
 - No prerequisites form a circle. Rows from before that check are searched once, on upgrading.
@@ -144,9 +161,9 @@ These aren't proved of the saved rows, but the database checks them at each comm
 The rest is only tested: JSON, saving and loading, paging, the SQL that counts and lists users,
 taking named users out of their plan and group's total, the refusals of a switch's lists, keeping
 the plans and groups that switches name, and that a valid request is answered and not refused.
-- The whole service is compared with a plain model, on generated changes to switches, their lists,
-  users, plans and groups. The model reads every page, tries wrong replacements, and follows the
-  edits that are shown, both by request and by hand.
+- The whole service is compared with a plain model, on generated changes to switches, their lists and
+  marks, users, plans and groups. The model reads every page, tries wrong replacements, and follows
+  the edits that are shown, both by request and by hand.
 - Two services whose users get the same features for different reasons, such as being named, have
   to give the app, and a stranger, the same replies.
 - Other tests race edits and reads, write circles straight to the tables, interrupt a retirement
