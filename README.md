@@ -116,21 +116,27 @@ These are proved of the calculations in src/core/, for any switches:
 - A user is told that a feature is on exactly when the rule at the top says so.
 - An excluded user never gets that feature, and including or excluding one user never changes what
   another gets. A user whom no switch names gets what the rest of their plan and group do.
-- An audience count is the number of users in the segments where that same rule says it's on, given
-  how many users each has. A segment is one named user, or the unnamed users of a plan and a group.
+- An audience count is the number of users who would be told that it's on, given how many users each
+  segment has. A segment is one named user, or the unnamed users of a plan and a group.
 - Switches with a circle or a missing prerequisite are never accepted. An edit is only refused as a
   circle if the one that's shown is real, and the search for one always ends.
 - A preview's totals, the segments that it finds affected, and each user's gains and losses are
   exactly the difference that adding or replacing a switch makes.
-- A switch is suggested exactly when it isn't kept, and a replacement that empties no kept switch
-  gives the same answer for every segment that it's judged on, once there are some. It can then be
-  retired, and that changes no remaining feature for any user in them, named or not.
+- A switch is suggested exactly when it isn't kept, and has a replacement that gives everyone the
+  same answer and empties no kept switch. Nothing is suggested without a plan and a group.
+- A suggested switch can be retired, and that changes no remaining feature for anyone.
+- The edits that a suggestion shows are the ones that retiring makes, if nothing has changed since.
+  Making them by hand, in any order, changes no feature for anyone at any point on the way. That
+  each such `PUT` is accepted is only tested.
 - A kept switch is never suggested or retired. Retiring another leaves it kept, with the same plans,
-  groups and named users, and no suggestion shows an edit that would change those.
+  groups and named users, and no suggestion shows an edit that would change those. Prerequisites
+  aren't protected: if you retire a switch that requires a kept kill switch, the kill switch may no
+  longer reach that feature or its dependents.
 - Marking a switch as kept, or unmarking it, changes no feature for any user.
-- The edits that a suggestion shows are the ones that retiring makes. Making them by hand, in any
-  order, changes no feature for those users at any point on the way. That each such `PUT` is
-  accepted is only tested.
+
+For a retirement, "everyone" and "anyone" mean each named user, in the plan and group that they have
+at that moment, and any other user of the plans and groups that are listed then. Nothing is promised
+for a plan or a group that's listed later, or for a named user who's moved later.
 
 These are proved of the routes:
 - Every route needs the developer's role, except `/healthz` and the two that say what a user gets,
@@ -140,27 +146,27 @@ These are proved of the routes:
   `APP_TOKEN`, and the app's with one that matches `APP_TOKEN`. Reading those settings, and the
   server's enforcing of the roles, are only tested.
 - The app's two routes reply just as the rule says, for the user and the switches that they loaded.
-  They ask for that user's place on the lists, and not for anyone else's.
 - The counts, the suggestions, and a preview's totals, gains and losses are those calculations'
-  answers for what was loaded. Each asks for the named users apart from the rest, and a preview for
-  those who are named before the edit or after it. An audience or a preview asks the database for
-  the users of just the segments that it reaches.
+  answers for the switches and users that were loaded.
+- An audience asks the database for the users of just the segments that get the feature, and a
+  preview for just those that gain or lose one.
 - A preview and a `PUT` both apply the edit that was sent, and no other, to the switches that were
   loaded.
-- Retiring only deletes the switch that was named, and only if the replacement gives the same answer
-  for every plan and group, and every named user, that was loaded. It first saves each switch that
-  required it, with edits that change no feature for any of those.
-- Retiring never deletes a switch that was loaded as kept, and only saves one as kept, with the
-  plans, groups and named users that were loaded.
+- Retiring deletes no switch but the one that was named, and only if the replacement gives everyone
+  the same answer. It first saves each switch that required it, with edits that change no feature
+  for anyone. That this route saves the very edits that were suggested is only tested.
+- Retiring never deletes a kept switch. If it saves one, that's still kept, and has the plans, groups
+  and named users that were loaded.
 
 These aren't proved of the saved rows, but the database checks them at each commit, whoever writes:
 - No prerequisites form a circle. Rows from before that check are searched once, on upgrading.
 - Each prerequisite, and each user's plan and group, exists.
 - Each named user exists, and is on only one of a switch's two lists.
 
-The rest is only tested: JSON, saving and loading, paging, the SQL that counts and lists users,
-taking named users out of their plan and group's total, the refusals of a switch's lists, keeping
-the plans and groups that switches name, and that a valid request is answered and not refused.
+The rest is only tested: JSON and how a reply shows a switch, saving and loading, paging, the SQL
+that counts and lists users, taking named users out of their plan and group's total, each refusal's
+code and what it lists, refusing a bad `include` or `exclude`, refusing to drop a plan or a group
+that a switch names, and that a valid request is carried out and not refused.
 - The whole service is compared with a plain model, on generated changes to switches, their lists and
   marks, users, plans and groups. The model reads every page, tries wrong replacements, and follows
   the edits that are shown, both by request and by hand.
