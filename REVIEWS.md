@@ -49,3 +49,59 @@ covers `"all"` and requires nothing, except as given, and `ann` is on `free`.
 
 The first open question in NOTES.md works as it says there: a retirement that would empty a kept
 switch isn't suggested, and is refused with 409 `switch_kept`. That loses nothing.
+
+## 2027-01-08, at 5d8bcc5 (a second look)
+
+**One bug: a retirement that times out.** I saw no wrong answer and no lost data.
+
+### What I tried
+I ran the built program on Postgres 15, with 4 cores, and looked where the review above didn't.
+- Prerequisites 250 deep, narrow and wide, with Postgres's statistics fresh, old and missing.
+- Up to 100 writers at once. Retiring, and changing plans and groups, while users came and went.
+- Every limit, with ids made of quotes, with several heavy requests at once, and with Postgres 14's
+  default memory for hashing.
+- Odd `limit`s and `after`s, a deleted user's `next`, odd numbers, a plan named `all`, `HEAD`, and
+  conditional headers.
+- Four servers starting at once on an empty schema. `pg_dump` and `pg_restore`, after which the
+  replies were the same, and the database still refused a circle.
+
+### Bug: soon after many switches are added, a suggested retirement takes 31 s and gets 503
+**Input.** Start on new tables, with Postgres's default autovacuum, and send one request at a time.
+A switch covers `"all"`, except as given, and each prerequisite is required on.
+1. List the plans `free` and `pro` and the group 1, and add `ann` (pro, 1).
+2. `PUT` `feature-000` with plans `["pro"]`. Then `PUT` `feature-001` to `feature-059`, each
+   requiring the one before.
+3. Wait 70 s, in which Postgres analyzes the tables by itself.
+4. `PUT` `feature-060` to `feature-499`, each requiring the one before. From `feature-251` on, each
+   also requires `feature-250`. `GET /retirements` suggests `feature-250` as `same_as` `feature-249`.
+5. At once, `POST /switches/feature-250/retire` with
+   `{"replacement": {"kind": "same_as", "switch": "feature-249"}}`.
+
+**The right answer** is 200, with the 249 edited switches, within 10 s. NOTES.md promises that time
+at all the limits, and this is well inside them: one user, and 747 prerequisites in all. With fresh
+statistics, the same request takes 0.8 s.
+
+**What it did,** in both of two runs: after 31 s it replied 503, `{"error": "unsure", "message": "it
+may have been done, so check before you try again"}`. The switch hadn't been retired.
+
+It takes a long chain, and it doesn't last: asking again succeeded in 0.8 s. In a third run, where I
+edited `feature-000` 2 s into the retirement, that succeeded in 2.8 s. To take the clock out of it,
+turn autovacuum off for `prerequisite`, and run `analyze switch, prerequisite` in place of step 3.
+The same shape then took 13 s with 350 switches and 19 s with 400, but 0.8 s with 500 if I restarted
+the server before step 5.
+
+### For the owner to decide
+The first two are at the limits: 500 switches with up to 50 prerequisites and 50 named users each,
+20 plans, 1,000 groups and 100,000 users. NOTES.md doesn't say whether its 10 s holds for several
+requests at once, so I don't count them as bugs.
+1. **Your own reads can stall the app.** During 16 `GET /switches/:name` at once, as a dashboard
+   might send, a lookup took up to 4 s, or 7 to 10 s with the longest names and ids. With 40 at
+   once, 14 of them got 504. Should lookups have room kept for them?
+2. **Valid edits that are sent together can get 500.** I sent 40 `PUT`s of different switches, eight
+   at a time. In each of five runs, one to three got 500 `unsure`, "this needs more CPU time than a
+   request's limit of 250 ms". Those that I checked weren't saved. That's the server library's limit,
+   but a script may not retry a 500. Four at a time all succeeded, as did one at a time beside 16
+   callers' lookups.
+3. **A `PUT` can't be made conditional, and doesn't say so.** With `If-Match: "zz"` or
+   `If-None-Match: *`, it replaces the switch and gets 200. So an edit made from an old copy can
+   silently undo a kill switch that was just turned off.
