@@ -1,21 +1,14 @@
 #!/usr/bin/env python3
 """Checks that routes stay quick with many users, where a bad query plan takes half a minute."""
-import os
 import random
-import subprocess
 
-from service import call, running, slowest
+from service import call, psql, running, slowest
 
 PLANS = [f"p{n:02}" for n in range(20)]
 GROUPS = list(range(1000))
 USER_COUNT = 300_000
 MAX_SECONDS = 5  # Reading every user once takes about 0.1 s.
 draw = random.Random(1)
-
-
-def psql(command, rows=None):
-    subprocess.run(["psql", os.environ["DATABASE_URL"], "-Xqc", command],
-                   input=rows, text=True, check=True)
 
 
 def quickly(method, route, *names, **options):

@@ -27,6 +27,11 @@ def call(method, route, *names, body=None, token=ADMIN, status=200):
     return json.loads(text) if text else None
 
 
+def psql(command, rows=None):
+    subprocess.run(["psql", os.environ["DATABASE_URL"], "-Xqc", command],
+                   input=rows, text=True, check=True)
+
+
 def wait_until_up():
     for _ in range(300):
         try:
