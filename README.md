@@ -175,8 +175,9 @@ that a switch names, and that a valid request is carried out and not refused.
 - Other tests race edits and reads, write circles straight to the tables, interrupt a retirement
   with crashes and lost replies, search for a request that gets a 500, and run the built program at
   all of its limits.
-- Scripts send it overlapping lists of users, plans and groups at once, which mustn't deadlock, and
-  time its routes with 300,000 users. The second needs `psql`.
+- Scripts send it overlapping lists of users, plans and groups at once, which mustn't deadlock, time
+  its routes with 300,000 users, and time edits just after hundreds of switches are added. The last
+  two need `psql`.
 - slow/largest_named.py times the routes at every limit, with 100,000 users and 25,000 of them named.
   It takes three minutes, so `stet test` doesn't run it. After `stet build`, run it on a new database:
 

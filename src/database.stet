@@ -14,6 +14,19 @@ const closes_no_circle: Literal = """
     select 1 from reached where reached.name = new.dependent)
   """
 
+// The same rule, which replaces that one. With a join, Postgres may plan to read the whole table at
+// each step if it was small when it was last counted. `offset 0` makes each step an index lookup.
+const closes_no_circle_by_lookups: Literal = """
+  not exists (select 1 from prerequisite where required = new.dependent)
+  or not exists (
+    with recursive reached (name) as (
+      select new.required
+      union
+      select next.required from reached,
+        lateral (select required from prerequisite where dependent = reached.name offset 0) next)
+    select 1 from reached where reached.name = new.dependent)
+  """
+
 pub type Migrations {}
 
 // At startup the server runs any of these that it hasn't run before. To change a table, add a step
@@ -88,5 +101,11 @@ pub Migrations is db.Schema {
         """,
     ),
     db.step("add_is_kept", "alter table switch add column is_kept boolean not null default false"),
+
+    // The new rules come first, so that there's never a moment with none.
+    db_rules.on_insert("insert_closes_no_circle", "prerequisite", closes_no_circle_by_lookups),
+    db_rules.on_update("update_closes_no_circle", "prerequisite", closes_no_circle_by_lookups),
+    db_rules.drop("no_circle_is_added"),
+    db_rules.drop("no_circle_is_made"),
   ]
 }

@@ -27,7 +27,7 @@ fn link(dependent: Str, required: Str) -> sql.Statement {
   "insert into prerequisite values ({dependent}, {required}, true)"
 }
 
-const refused_insert: Str = "it broke the rule no_circle_is_added"
+const refused_insert: Str = "it broke the rule insert_closes_no_circle"
 
 test "the database refuses a new prerequisite only if it closes a circle" {
   with_shop(() => {
@@ -48,7 +48,7 @@ test "the database refuses a new prerequisite only if it closes a circle" {
 test "the database refuses to move either end of a prerequisite into a circle" {
   with_shop(() => {
     set_switch("banner", requires: `{"one-click":"off"}`)
-    refused = "it broke the rule no_circle_is_made"
+    refused = "it broke the rule update_closes_no_circle"
     expect write(["update prerequisite set dependent = 'cart' where dependent = 'banner'"])
       == refused
     expect write(["update prerequisite set required = 'banner' where dependent = 'one-click'"])
