@@ -1,0 +1,32 @@
+// The service has no conditional writes, so it mustn't carry one out as if it were a plain one.
+import keys
+import server/scenarios { Reply }
+import ./scene { developer, set_switch, switch_json, with_shop }
+
+with scenarios
+with Keys, keys.KeyChecks = scene.fake_keys()
+
+fn everything() -> List<Text> {
+  ["/switches", "/users", "/plans", "/groups"].map(path => developer().get(path).body)
+}
+
+fn is_unsupported(reply: Reply) -> Bool {
+  reply.status() == 400 and reply.text_at("error") == "unsupported_condition"
+}
+
+test "a conditional write doesn't replace or delete a kill switch, or move a user" {
+  with_shop(() => {
+    set_switch("payments", plans: "[]", keep: "true")
+    before = everything()
+
+    if_absent = developer().with_header("if-none-match", "*")
+    if_unchanged = developer().with_header("if-match", `"zz"`)
+    if_present = developer().with_header("if-match", "*")
+    expect is_unsupported(if_absent.put("/switches/payments", switch_json()))
+    expect is_unsupported(if_unchanged.delete("/switches/payments"))
+    expect is_unsupported(if_present.put("/users/ann", `{"plan":"pro","group":2}`))
+
+    expect everything() == before
+    expect if_unchanged.get("/switches/payments").status() == 200
+  })
+}
