@@ -92,7 +92,8 @@ A kill switch decides nothing today, on purpose. Mark it as kept, and it's never
 A page has `items`, and a `next` to pass as `?after=` if there are more. `?limit=` shortens it. A
 refusal has an `error` code and a `message`, and lists any `plans`, `groups`, `switches` or `users`
 at fault. A `PUT` replaces the whole switch, so an `include` or `exclude` that's left out is emptied,
-and a `keep` that's left out is false.
+and a `keep` that's left out is false. A write can't be conditional, so one with `If-Match` or
+`If-None-Match` gets 400 `unsupported_condition`. Reads and previews ignore both.
 
 A replacement's `kind` is `always_on`, `always_off`, or `same_as` or `opposite_of` a `switch` that it
 requires. Each switch that required the retired one loses that prerequisite, and its edit says what

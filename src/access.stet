@@ -1,12 +1,14 @@
 // Who is calling, and which rows they may reach. A statement takes each table from one of these
-// functions, and a table can only be written with a `Developer`.
+// functions, and a table can only be written with a `Writer`.
 
+import error
 import json { Json }
 import keys
 import sql { Row }
 import server/auth
 import server/http { Staff }
 import server/tables
+import server/verbs
 import ./core/names { Group, Name, Plan, UserId }
 import ./core/segments { Segment }
 
@@ -14,6 +16,25 @@ import ./core/segments { Segment }
 pub type Role = app | developer
 
 pub type Developer = Staff<Text>
+
+// The developer, in a request that has no condition. No route checks one, so it would be ignored.
+pub check Writer { developer: Developer }
+
+pub Writer is verbs.Caller<Text> {
+  checks = ["unconditional"]
+
+  fn enter(_by: Developer, request: http.Request) {
+    error.check(
+      request.header_bytes("if-match") is none and request.header_bytes("if-none-match") is none,
+      "a write can't have If-Match or If-None-Match",
+      code: "unsupported_condition",
+    )
+  }
+
+  fn admit(take by: Developer, _given: (), edit _tx: verbs.NoDatabase) -> Writer {
+    Writer { developer: by }
+  }
+}
 
 pub data Tokens { app: keys.Key, admin: keys.Key }
 
@@ -52,8 +73,8 @@ Plans is tables.Unowned {
 
 pub fn plans() -> sql.Rows<PlanRow> { Plans.readable() }
 
-pub fn writable_plans(developer: Developer) -> sql.Writable<Plans, sql.Everyone> {
-  Plans.whole().for_staff(developer)
+pub fn writable_plans(writer: Writer) -> sql.Writable<Plans, sql.Everyone> {
+  Plans.whole().for_staff(writer.developer)
 }
 
 pub type Groups {}
@@ -66,8 +87,8 @@ Groups is tables.Unowned {
 
 pub fn groups() -> sql.Rows<GroupRow> { Groups.readable() }
 
-pub fn writable_groups(developer: Developer) -> sql.Writable<Groups, sql.Everyone> {
-  Groups.whole().for_staff(developer)
+pub fn writable_groups(writer: Writer) -> sql.Writable<Groups, sql.Everyone> {
+  Groups.whole().for_staff(writer.developer)
 }
 
 pub type Users {}
@@ -87,8 +108,8 @@ pub fn User.segment(self) -> Segment {
 
 pub fn users() -> sql.Rows<User> { Users.readable() }
 
-pub fn writable_users(developer: Developer) -> sql.Writable<Users, sql.Everyone> {
-  Users.whole().for_staff(developer)
+pub fn writable_users(writer: Writer) -> sql.Writable<Users, sql.Everyone> {
+  Users.whole().for_staff(writer.developer)
 }
 
 pub type Switches {}
@@ -103,8 +124,8 @@ Switches is tables.Unowned {
 
 pub fn switches() -> sql.Rows<SwitchRow> { Switches.readable() }
 
-pub fn writable_switches(developer: Developer) -> sql.Writable<Switches, sql.Everyone> {
-  Switches.whole().for_staff(developer)
+pub fn writable_switches(writer: Writer) -> sql.Writable<Switches, sql.Everyone> {
+  Switches.whole().for_staff(writer.developer)
 }
 
 pub type Prerequisites {}
@@ -117,8 +138,8 @@ Prerequisites is tables.Unowned {
 
 pub fn prerequisites() -> sql.Rows<PrerequisiteRow> { Prerequisites.readable() }
 
-pub fn writable_prerequisites(developer: Developer) -> sql.Writable<Prerequisites, sql.Everyone> {
-  Prerequisites.whole().for_staff(developer)
+pub fn writable_prerequisites(writer: Writer) -> sql.Writable<Prerequisites, sql.Everyone> {
+  Prerequisites.whole().for_staff(writer.developer)
 }
 
 pub type NamedUsers {}
@@ -131,6 +152,6 @@ NamedUsers is tables.Unowned {
 
 pub fn named_users() -> sql.Rows<NamedUserRow> { NamedUsers.readable() }
 
-pub fn writable_named_users(developer: Developer) -> sql.Writable<NamedUsers, sql.Everyone> {
-  NamedUsers.whole().for_staff(developer)
+pub fn writable_named_users(writer: Writer) -> sql.Writable<NamedUsers, sql.Everyone> {
+  NamedUsers.whole().for_staff(writer.developer)
 }

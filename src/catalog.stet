@@ -4,7 +4,7 @@ import json { Json }
 import server/db { Tx }
 import server/http
 import server/verbs { Verbs }
-import ./access { Developer, GroupRow, PlanRow }
+import ./access { Developer, GroupRow, PlanRow, Writer }
 import ./core/names { Group, Plan }
 import ./core/segments { Catalog }
 import ./refusals { refuse_any }
@@ -65,7 +65,7 @@ fn list_groups(_: Developer, edit tx: Tx) -> Groups { Groups { groups: load_grou
 //
 // They delete last. Otherwise two writers could deadlock, each waiting to keep a row that the other
 // had deleted.
-fn set_plans(developer: Developer, edit tx: Tx, new: Plans) -> Plans {
+fn set_plans(writer: Writer, edit tx: Tx, new: Plans) -> Plans {
   in_use = tx.all<Plan>("""
     select name from {access.plans()}
     where name <> all({new.plans})
@@ -75,7 +75,7 @@ fn set_plans(developer: Developer, edit tx: Tx, new: Plans) -> Plans {
     """)
   refuse_any("plans", in_use, error.conflict("these plans are in use", code: "plan_in_use"))
 
-  plans = access.writable_plans(developer)
+  plans = access.writable_plans(writer)
   rows.upsert(
     edit tx,
     plans,
@@ -84,10 +84,10 @@ fn set_plans(developer: Developer, edit tx: Tx, new: Plans) -> Plans {
     on_conflict: "do nothing",
   )
   tx.execute("delete from {plans} where name <> all({new.plans})")
-  list_plans(developer, edit tx)
+  Plans { plans: load_plans(edit tx) }
 }
 
-fn set_groups(developer: Developer, edit tx: Tx, new: Groups) -> Groups {
+fn set_groups(writer: Writer, edit tx: Tx, new: Groups) -> Groups {
   in_use = tx.all<Group>("""
     select number from {access.groups()}
     where number <> all({new.groups})
@@ -98,7 +98,7 @@ fn set_groups(developer: Developer, edit tx: Tx, new: Groups) -> Groups {
     """)
   refuse_any("groups", in_use, error.conflict("these groups are in use", code: "group_in_use"))
 
-  groups = access.writable_groups(developer)
+  groups = access.writable_groups(writer)
   rows.upsert(
     edit tx,
     groups,
@@ -107,5 +107,5 @@ fn set_groups(developer: Developer, edit tx: Tx, new: Groups) -> Groups {
     on_conflict: "do nothing",
   )
   tx.execute("delete from {groups} where number <> all({new.groups})")
-  list_groups(developer, edit tx)
+  Groups { groups: load_groups(edit tx) }
 }

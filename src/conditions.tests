@@ -34,7 +34,7 @@ test "a conditional write doesn't replace or delete a kill switch, or move a use
 // The routes come from the running server, so a new one is tried without being listed here.
 test "a condition makes the developer's writes fail, and changes no other reply" {
   header = each("if-match", "If-None-Match")
-  value = each("*", `"zz"`, `W/"a", "b"`, "")
+  value = each("*", `"zz"`, `W/"a", "b"`, " ")  // The last arrives empty.
   with_shop(() => {
     before = everything()
     for (method, pattern) in served_routes() {

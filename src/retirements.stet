@@ -4,7 +4,7 @@ import json { Json }
 import server/db { Tx }
 import server/http
 import server/verbs { Verbs }
-import ./access { Developer }
+import ./access { Developer, Writer }
 import ./core/audience { is_on }
 import ./core/board { Board, Flaw, needs }
 import ./core/names { Name }
@@ -50,7 +50,7 @@ fn suggest(request: http.Request, board: Board, segments: [Segment]) -> List<Sug
 data Retirement is Json { replacement: Replacement }
 data Retired is Json { edited: List<NamedSwitch> }
 
-fn retire(developer: Developer, edit tx: Tx, name: Name, wanted: Retirement) -> Retired {
+fn retire(writer: Writer, edit tx: Tx, name: Name, wanted: Retirement) -> Retired {
   // It only deletes the switch that was named, and only if the replacement is right for the whole
   // catalog and each named user.
   claim before stored_board.delete(_, _, deleted) {
@@ -109,10 +109,10 @@ fn retire(developer: Developer, edit tx: Tx, name: Name, wanted: Retirement) -> 
   for at, dependent in dependents {
     invariant every done in dependents[..at] { stored_board.save(name: done) returned _ }
 
-    stored_board.save(developer, edit tx, after, dependent)
+    stored_board.save(writer, edit tx, after, dependent)
   }
 
-  stored_board.delete(developer, edit tx, name)
+  stored_board.delete(writer, edit tx, name)
   Retired { edited: dependents.map(dependent => switches.named(after, dependent)) }
 }
 

@@ -2,7 +2,7 @@
 import error
 import sql
 import server/db { Tx }
-import ./access { Developer, NamedUserRow, PrerequisiteRow, SwitchRow }
+import ./access { NamedUserRow, PrerequisiteRow, SwitchRow, Writer }
 import ./core/board { Board }
 import ./core/names { Name, UserId }
 import ./core/switch { Cover, Switch, Switches }
@@ -58,12 +58,12 @@ fn load_naming(edit tx: Tx, named: sql.Rows<NamedUserRow>) -> Board {
 }
 
 // Saves one of the board's switches. It takes the whole board, since that can't have a circle.
-pub fn save(developer: Developer, edit tx: Tx, board: Board, name: Name) {
+pub fn save(writer: Writer, edit tx: Tx, board: Board, name: Name) {
   switch = board.switches[name]
   (plans, groups) = (switch.plans.listed(), switch.groups.listed())
   rows.upsert(
     edit tx,
-    access.writable_switches(developer),
+    access.writable_switches(writer),
     [SwitchRow { name, plans, groups, is_kept: switch.is_kept }],
     key: row => row.name,
     on_conflict: """
@@ -73,7 +73,7 @@ pub fn save(developer: Developer, edit tx: Tx, board: Board, name: Name) {
   )
 
   // The database searches for a circle from each row that's written, so the rest are left alone.
-  prerequisites = access.writable_prerequisites(developer)
+  prerequisites = access.writable_prerequisites(writer)
   tx.execute("""
     delete from {prerequisites}
     where dependent = {name} and required <> all({switch.requires.keys()})
@@ -92,11 +92,11 @@ pub fn save(developer: Developer, edit tx: Tx, board: Board, name: Name) {
       where prerequisite.must_be_on <> excluded.must_be_on
       """,
   )
-  save_named_users(developer, edit tx, name, switch)
+  save_named_users(writer, edit tx, name, switch)
 }
 
-fn save_named_users(developer: Developer, edit tx: Tx, name: Name, switch: Switch) {
-  (table, ids) = (access.writable_named_users(developer), switch.named_users().keys())
+fn save_named_users(writer: Writer, edit tx: Tx, name: Name, switch: Switch) {
+  (table, ids) = (access.writable_named_users(writer), switch.named_users().keys())
   rows.upsert(
     edit tx,
     table,
@@ -115,6 +115,6 @@ fn save_named_users(developer: Developer, edit tx: Tx, name: Name, switch: Switc
 }
 
 // A foreign key refuses this if another switch still requires it.
-pub fn delete(developer: Developer, edit tx: Tx, name: Name) {
-  tx.must_change("delete from {access.writable_switches(developer)} where name = {name}")
+pub fn delete(writer: Writer, edit tx: Tx, name: Name) {
+  tx.must_change("delete from {access.writable_switches(writer)} where name = {name}")
 }

@@ -5,7 +5,7 @@ import json { Json }
 import server/db { Tx }
 import server/http
 import server/verbs { Verbs }
-import ./access { Developer }
+import ./access { Writer }
 import ./catalog
 import ./core/board { Board }
 import ./core/names { Name }
@@ -87,7 +87,7 @@ pub fn edited(edit tx: Tx, board: Board, name: Name, switch: Switch) -> Board {
   }
 }
 
-fn put_switch(developer: Developer, edit tx: Tx, name: Name, sent: WrittenSwitch) -> NamedSwitch {
+fn put_switch(writer: Writer, edit tx: Tx, name: Name, sent: WrittenSwitch) -> NamedSwitch {
   // What's saved is the edit that was sent, which is the one that a preview shows.
   claim if succeeds { stored_board.save returned _ }
   claim before stored_board.save(_, _, saved, saved_name) {
@@ -97,11 +97,11 @@ fn put_switch(developer: Developer, edit tx: Tx, name: Name, sent: WrittenSwitch
 
   before = stored_board.load(edit tx)
   after = edited(edit tx, before, name, sent.switch())
-  stored_board.save(developer, edit tx, after, name)
+  stored_board.save(writer, edit tx, after, name)
   named(after, name)
 }
 
-fn delete_switch(developer: Developer, edit tx: Tx, name: Name) {
+fn delete_switch(writer: Writer, edit tx: Tx, name: Name) {
   board = stored_board.load(edit tx)
   require_switch(board, name)
   refuse_any(
@@ -109,5 +109,5 @@ fn delete_switch(developer: Developer, edit tx: Tx, name: Name) {
     board.dependents(name),
     error.conflict("these switches require it", code: "switch_in_use"),
   )
-  stored_board.delete(developer, edit tx, name)
+  stored_board.delete(writer, edit tx, name)
 }

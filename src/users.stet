@@ -6,7 +6,7 @@ import server/db { Page, PageRequest, Tx }
 import server/http
 import server/owned
 import server/verbs { Verbs }
-import ./access { Developer, User }
+import ./access { Developer, User, Writer }
 import ./catalog
 import ./core/names { Group, Plan, UserId }
 import ./core/segments { Headcount, Segment, set_apart }
@@ -118,11 +118,11 @@ pub fn require_known(edit tx: Tx, ids: Set<UserId>) {
 
 fn show_user(_: Developer, edit tx: Tx, id: UserId) -> User { find(edit tx, id) }
 
-fn save(developer: Developer, edit tx: Tx, users: [User]) {
+fn save(writer: Writer, edit tx: Tx, users: [User]) {
   catalog.require_listed(edit tx, users.map(user => user.plan), users.map(user => user.group))
   rows.upsert(
     edit tx,
-    access.writable_users(developer),
+    access.writable_users(writer),
     users,
     key: user => user.id,
     on_conflict: "(id) do update set plan = excluded.plan, group_number = excluded.group_number",
@@ -131,9 +131,9 @@ fn save(developer: Developer, edit tx: Tx, users: [User]) {
 
 data Placement is Json { plan: Plan, group: Group }
 
-fn put_user(developer: Developer, edit tx: Tx, id: UserId, placement: Placement) -> User {
+fn put_user(writer: Writer, edit tx: Tx, id: UserId, placement: Placement) -> User {
   user = User { id, plan: placement.plan, group: placement.group }
-  save(developer, edit tx, [user])
+  save(writer, edit tx, [user])
   user
 }
 
@@ -143,14 +143,14 @@ type UserList = List<User> where it.size <= max_batch
 data Batch is Json { users: UserList }
 
 // Adds or moves all of the users, or none of them.
-fn put_users(developer: Developer, edit tx: Tx, batch: Batch) {
+fn put_users(writer: Writer, edit tx: Tx, batch: Batch) {
   ids = Set.of(batch.users.map(user => user.id))
   error.check(ids.size == batch.users.size, "a user is listed twice", code: "repeated_user")
   require_reachable(ids)
-  save(developer, edit tx, batch.users)
+  save(writer, edit tx, batch.users)
 }
 
 // A foreign key takes them off every list that names them.
-fn delete_user(developer: Developer, edit tx: Tx, id: UserId) {
-  tx.delete(access.writable_users(developer), find(edit tx, id))
+fn delete_user(writer: Writer, edit tx: Tx, id: UserId) {
+  tx.delete(access.writable_users(writer), find(edit tx, id))
 }
