@@ -1,0 +1,97 @@
+// A retirement mustn't lose a kill switch, a switch's setup or an exclusion.
+import keys
+import server/scenarios { Reply }
+import ./scene { developer, place_user, set_switch, switch_json, with_server }
+
+with scenarios
+with Keys, keys.KeyChecks = scene.fake_keys()
+
+const pro: Str = `["pro"]`
+const always_on: Str = `{"kind":"always_on"}`
+const always_off: Str = `{"kind":"always_off"}`
+
+fn same_as(name: Str) -> Text { "\{\"kind\":\"same_as\",\"switch\":\"{name}\"}" }
+
+fn with_three_users(scene: fn()) {
+  with_server(() => {
+    expect developer().put("/plans", `{"plans":["free","pro"]}`).status() == 200
+    expect developer().put("/groups", `{"groups":[1,2]}`).status() == 200
+    place_user("ann", "free", 1)
+    place_user("bo", "pro", 1)
+    place_user("cy", "pro", 2)
+    scene()
+  })
+}
+
+fn suggested() -> Text { developer().get("/retirements").json_at("retirements") }
+
+fn suggestion(name: Str, replacement: Str, edits: Str) -> Text {
+  "\{\"name\":\"{name}\",\"replacement\":{replacement},\"edits\":{edits}}"
+}
+
+fn retire(name: Str, replacement: Str) -> Reply {
+  developer().post("/switches/{name}/retire", "\{\"replacement\":{replacement}}")
+}
+
+// Returns the refusal, which has to be a 409 with that code, and has to change nothing.
+fn refusal(code: Str, name: Str, replacement: Str) -> Reply {
+  before = developer().get("/switches").body
+  reply = retire(name, replacement)
+  expect reply.status() == 409 and reply.text_at("error") == code
+  expect developer().get("/switches").body == before
+  reply
+}
+
+test "a kill switch still reaches the dependents of a switch that's retired" {
+  with_three_users(() => {
+    set_switch("payments", keep: "true")
+    set_switch("checkout", requires: `{"payments":"on"}`)
+    set_switch("one-click", pro, requires: `{"checkout":"on"}`)
+    edits = `{"one-click":{"kind":"require_instead","switch":"payments","state":"on"}}`
+    expect suggested() == "[{suggestion("checkout", same_as("payments"), edits)}]"
+    expect refusal("switch_kept", "checkout", always_on).json_at("switches") == `["payments"]`
+
+    expect retire("checkout", same_as("payments")).status() == 200
+    shown = developer().post("/switches/payments/preview", switch_json("[]", keep: "true"))
+    expect shown.json_at("features")
+      == `[{"name":"one-click","gains":0,"losses":2},{"name":"payments","gains":0,"losses":3}]`
+  })
+}
+
+test "a switch that waits on a kept one is only retired if it covers nobody or just follows it" {
+  with_three_users(() => {
+    set_switch("outage", "[]", keep: "true")
+    set_switch("banner", pro, requires: `{"outage":"on"}`)
+    set_switch("dead", "[]", requires: `{"outage":"on"}`)
+    set_switch("normal", requires: `{"outage":"off"}`)
+    set_switch("both", requires: `{"normal":"on","dead":"off"}`)
+    dead = suggestion("dead", always_off, `{"both":{"kind":"drop_prerequisite"}}`)
+    normal = suggestion(
+      "normal",
+      `{"kind":"opposite_of","switch":"outage"}`,
+      `{"both":{"kind":"require_instead","switch":"outage","state":"off"}}`,
+    )
+    expect suggested() == "[{dead},{normal}]"
+
+    for refused in [
+      refusal("switch_kept", "banner", always_off),
+      refusal("switch_kept", "banner", same_as("outage")),
+      refusal("switch_kept", "both", always_on),
+      refusal("switch_kept", "both", same_as("normal")),
+    ] {
+      expect refused.json_at("switches") == `["outage"]`
+    }
+
+    expect retire("dead", always_off).status() == 200
+    expect suggested() == "[{suggestion("both", same_as("normal"), `{}`)},{normal}]"
+  })
+}
+
+test "a kept switch that's already empty doesn't lose the prerequisite that holds it off" {
+  with_three_users(() => {
+    set_switch("old", "[]")
+    set_switch("spare", "[]", requires: `{"old":"on"}`, keep: "true")
+    expect suggested() == "[]"
+    expect refusal("switch_kept", "old", always_off).json_at("switches") == `["spare"]`
+  })
+}
