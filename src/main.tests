@@ -276,7 +276,7 @@ fn try_replacements(edit model: Model, label: Label) {
   for edited, rule in edited_rules(retired) { model.rules[edited] = rule }
 
   expect not model.is_required(label) and model.keeps_features_of(before)
-  expect model.keeps_setups_of(before)
+  expect model.keeps_setups_of(before) and model.keeps_kill_switches_of(before)
 }
 
 fn edited_rules(retired: Reply) -> Map<Label, Rule> {
@@ -320,7 +320,7 @@ fn check_advice(model: Model) {
     after = model.after_following(advice)
     expect model.can_use(advice.replacement, advice.name)
     expect not after.is_required(advice.name) and after.keeps_features_of(model)
-    expect after.keeps_setups_of(model)
+    expect after.keeps_setups_of(model) and after.keeps_kill_switches_of(model)
   }
 }
 

@@ -223,3 +223,25 @@ pub fn Model.keeps_setups_of(self, before: Model) -> Bool {
     not was.is_kept or (@rules.get(label) is some(now) and now == Rule { ..was, needs: now.needs })
   })
 }
+
+fn Model.with_setup(self, label: Label, setup: Rule) -> Model {
+  var changed = copy self
+  changed.rules[label] = Rule { ..setup, needs: @rules[label].needs, is_kept: true }
+  changed
+}
+
+// Turning any kept switch off or on, for everyone or for one user, does just what it did before.
+pub fn Model.keeps_kill_switches_of(self, before: Model) -> Bool {
+  on = Rule { tiers: none, cohorts: none, needs: Map() }
+  off = Rule { ..on, tiers: Set<Tier>() }
+  var setups: List<Rule> = [on, off]
+  for id, _ in @members {
+    setups.extend([Rule { ..on, excluded: Set.of([id]) }, Rule { ..off, included: Set.of([id]) }])
+  }
+
+  before.rules.all((label, rule) => {
+    not rule.is_kept or setups.all(setup => {
+      @with_setup(label, setup).keeps_features_of(before.with_setup(label, setup))
+    })
+  })
+}

@@ -248,6 +248,38 @@ pub spec fn kept_switches_survive(after: Board, before: Board) -> Bool {
   }
 }
 
+// `changed` is the board once each kept switch in `setups` is given those plans, groups and lists.
+pub spec fn has_kept_setups(changed: Board, board: Board, setups: Switches) -> Bool {
+  every name, _ in changed.switches { board.switches.has(name) }
+    and every name, was in board.switches {
+      changed.switches.get(name) is some(now)
+        and identical(now.requires, was.requires)
+        and has_same_setup(now, if was.is_kept and setups.has(name) { setups[name] } else { was })
+    }
+}
+
+// However the kept switches are set later, everyone gets the same features with the retirement as
+// they would have without it.
+pub spec fn kill_switches_still_work(after: Board, before: Board, segments: [Segment]) -> Bool {
+  every setups: Switches {
+    every later: Board {
+      every unretired: Board {
+        if has_kept_setups(later, after, setups) and has_kept_setups(unretired, before, setups) {
+          has_same_features(later, unretired, before, segments)
+        }
+      }
+    }
+  }
+}
+
+spec fn has_same_features(first: Board, second: Board, board: Board, segments: [Segment]) -> Bool {
+  every name, _ in first.switches {
+    every user: Segment {
+      if is_among(user, segments, board) { is_on(first, name, user) == is_on(second, name, user) }
+    }
+  }
+}
+
 // Returns a remaining switch as it will be after the retirement.
 fn rewritten(board: Board, name: Name, retired: Name, replacement: Replacement) -> Switch {
   proved require board.switches.has(name) and is_candidate(replacement, board, retired)
@@ -299,6 +331,7 @@ pub fn retire(board: Board, name: Name, replacement: Replacement, segments: [Seg
   claim succeeds or fails Refusal
   claim if board.switches.has(name) and board.switches[name].is_kept { fails Refusal.kept }
   claim if succeeds { kept_switches_survive(result, board) }
+  claim if succeeds { kill_switches_still_work(result, board, segments) }
 
   // Just that switch goes, and no remaining feature changes for anyone.
   claim if succeeds {
