@@ -1,12 +1,7 @@
 # Notes
 
 ## Open questions about the spec
-- What if retiring a switch would need `cover_no_plans` for a kept one? Emptying it breaks rule 10,
-  and only dropping the prerequisite could turn it on, against rule 5. For now that retirement
-  isn't suggested, and is refused until the kept switch is edited or unmarked.
-- Should a switch that requires a kept one be spared too? For now it isn't. One that covers everyone
-  and only requires a kill switch on is suggested as `always_on`, and once it's retired, the kill
-  switch no longer reaches that feature or its dependents.
+None.
 
 ## What must always hold
 1. I get a feature exactly when its switch covers me, and each of its prerequisites is on or off for
@@ -26,6 +21,8 @@
 9. A kept switch is never suggested or retired.
 10. No retirement changes a kept switch's plans, groups or named users, or its being kept.
 11. Marking a switch as kept, or unmarking it, changes no feature for any user.
+12. If I retire a switch and then change only a kept switch's plans, groups or lists, everyone gets
+    the same remaining features as if I hadn't retired it.
 
 ## Other rules
 - A switch's or a plan's name is 1 to 100 ASCII letters, digits, `-`, `_` or `.`, and begins with a
@@ -58,11 +55,11 @@
 - A switch's `keep` is false if it's left out, and anything but `true` or `false` gets 400. A reply
   shows it only if it's true.
 - Retiring a kept switch gets 409 `switch_kept`, whether or not the replacement is right.
-- A right replacement whose edits would take plans or included users from kept switches also gets
-  409 `switch_kept`, and lists them, sorted, in `switches`. If another right replacement spares them,
-  that one is suggested. A kept switch with no plans and no `include` is never in the way.
+- If a right replacement would be refused and another wouldn't, that one is suggested. If several
+  refusals apply to a retirement, it may get any.
 - Nothing is suggested for retirement until there's at least one plan and one group.
-- A switch that isn't launched yet, and so covers nobody, is suggested as `always_off`.
+- A switch that isn't launched yet, and so covers nobody, is suggested as `always_off`, unless a
+  kept switch requires it on.
 - Two unrelated switches that happen to have the same audience aren't suggested.
 - A deleted or retired switch is left out of a user's features, and asking for it gets 404.
 - A preview reserves nothing, and each of its pages is worked out afresh.

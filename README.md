@@ -102,10 +102,19 @@ and its `include` are emptied, because its conditions could never be met (`cover
 make the edits by hand, send the rest of each switch back as it was, with its lists and its `keep`.
 Ask for the suggestions again after each retirement, since two suggestions' edits may clash.
 
-Retiring another switch may edit a kept switch's prerequisites, and nothing else of it. So if
-`cover_no_plans` would take plans or included users from a kept switch, that replacement isn't
-suggested, and asking for it gets 409 `switch_kept`, with the kept ones in `switches`. You can still
-edit or delete a kept switch yourself.
+Retiring another switch may edit a kept switch's prerequisites, and nothing else of it. So a
+replacement that needs `cover_no_plans` for a kept switch isn't suggested, even if that's already
+empty. Asking for it gets 409 `switch_kept`, with those kept ones, sorted, in `switches`. You can
+still edit or delete a kept switch yourself.
+
+A kill switch also has to go on reaching what depends on it. A prerequisite is a *link* if it's kept,
+or has a link of its own. A switch that has a link is only suggested or retired in two ways:
+- As `always_off`, if it includes nobody, and its plans or its groups are empty.
+- If it has just one link, and would be on for everyone without that prerequisite: as `same_as` the
+  link if that's required on, or `opposite_of` it if off.
+
+Any other right replacement gets 409 `switch_kept`. Its `switches` lists, sorted, the kept ones that
+the switch requires, directly or through others.
 
 The limits are 20 plans, 1,000 groups, 500 switches, 50 prerequisites and 50 named users for each
 switch, and 1,000 users in one `POST`. There's no limit on users, but a count, or a page of an
@@ -130,9 +139,7 @@ These are proved of the calculations in src/core/, for any switches:
   Making them by hand, in any order, changes no feature for anyone at any point on the way. That
   each such `PUT` is accepted is only tested.
 - A kept switch is never suggested or retired. Retiring another leaves it kept, with the same plans,
-  groups and named users, and no suggestion shows an edit that would change those. Prerequisites
-  aren't protected: if you retire a switch that requires a kept kill switch, the kill switch may no
-  longer reach that feature or its dependents.
+  groups and named users, and no suggestion shows an edit that would change those.
 - Marking a switch as kept, or unmarking it, changes no feature for any user.
 
 For a retirement, "everyone" and "anyone" mean each named user, in the plan and group that they have

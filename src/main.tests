@@ -263,13 +263,15 @@ fn try_replacements(edit model: Model, label: Label) {
   }
 
   right = every_substitute().filter(each => model.can_use(each, label))
-  for harmful in right.filter(each => not model.harmed_by(each, label).is_empty()) {
+  for harmful in right.filter(each => not model.objections(each, label).is_empty()) {
     refused = ask_to_retire(label, harmful)
-    expect refused.status() == 409 and refused.text_at("error") == "switch_kept"
-    expect list_at<Label>(refused, "switches") == model.harmed_by(harmful, label)
+    expect refused.status() == 409 and model.objections(harmful, label).any(objection => {
+      refused.text_at("error") == objection.code
+        and list_at<Label>(refused, objection.member) == objection.listed
+    })
   }
 
-  harmless = right.filter(each => model.harmed_by(each, label).is_empty())
+  harmless = right.filter(each => model.objections(each, label).is_empty())
   retired = ask_to_retire(label, harmless.last() else return)
   before = copy model
   model.rules.swap_remove(label)
@@ -319,6 +321,7 @@ fn check_advice(model: Model) {
   for advice in shown {
     after = model.after_following(advice)
     expect model.can_use(advice.replacement, advice.name)
+    expect model.objections(advice.replacement, advice.name).is_empty()
     expect not after.is_required(advice.name) and after.keeps_features_of(model)
     expect after.keeps_setups_of(model) and after.keeps_kill_switches_of(model)
   }
@@ -521,5 +524,37 @@ test "retiring a switch that kept ones require agrees with the model" {
     check_advice(model)
     try_replacements(edit model, :b)
     check_answers(model)
+  })
+}
+
+// The kept switch is a, and c is retired. It may have no link, one or two, and d requires it.
+test "retiring a switch that may have links agrees with the model" {
+  set_time_limit(5m)
+  on = needing([])
+  kept = Rule { ..each(on, Rule { ..on, tiers: Set<Tier>() }), is_kept: true }
+  between = each(on, Rule { ..on, tiers: Set.of([Tier.pro]) }, needing([(:a, true)]), kept)
+  needs = each(
+    needing([(:a, true)]),
+    needing([(:a, false)]),
+    needing([(:b, true)]),
+    needing([(:a, true), (:b, true)]),
+    needing([(:a, false), (:b, false)]),
+  )
+
+  with_server(() => {
+    var model = first_model()
+    edit_switch(edit model, :a, kept)
+    edit_switch(edit model, :b, between)
+    for retired in [
+      needs,
+      Rule { ..needs, tiers: Set.of([Tier.pro]) },
+      Rule { ..needs, cohorts: Set<Cohort>() },
+      Rule { ..needs, tiers: Set<Tier>(), included: Set.of([Label.a]) },
+    ] {
+      edit_switch(edit model, :c, retired)
+      edit_switch(edit model, :d, needing([(:c, true)]))
+      check_advice(model)
+      try_replacements(edit model, :c)
+    }
   })
 }

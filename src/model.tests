@@ -176,20 +176,55 @@ fn Rule.is_ruled_out(self, substitute: Substitute, label: Label) -> Bool {
   }
 }
 
-// The kept switches that would lose plans or included users.
-pub fn Model.harmed_by(self, substitute: Substitute, label: Label) -> List<Label> {
-  Label.all.filter(other => {
-    rule = @rules.get(other) else return false
-    has_setup = rule.tiers != some(Set<Tier>()) or not rule.included.is_empty()
-    rule.is_kept and has_setup and rule.is_ruled_out(substitute, label)
-  })
+fn Model.kept(self) -> List<Label> {
+  Label.all.filter(label => @rules.get(label)?.is_kept == true)
 }
 
-// It's kept, or each way of retiring it would harm a switch that is.
+fn Model.links_of(self, label: Label) -> List<Label> {
+  needs = @rules[label].needs.keys()
+  needs.filter(other => @rules[other].is_kept or not @links_of(other).is_empty())
+}
+
+// Whether it has no link, or this is one of the two ways to retire a switch that has.
+fn Model.respects_links(self, substitute: Substitute, label: Label) -> Bool {
+  (rule, links) = (@rules[label], @links_of(label))
+  if links.is_empty() { return true }
+  if substitute is :always_off {
+    return rule.included.is_empty()
+      and (rule.tiers == some(Set<Tier>()) or rule.cohorts == some(Set<Cohort>()))
+  }
+
+  [switch] = links else return false
+  var without = copy self
+  without.rules[label].needs.swap_remove(switch)
+  without.can_use(:always_on, label)
+    and substitute
+      == if rule.needs[switch] {
+        Substitute.same_as(Other { switch })
+      } else {
+        Substitute.opposite_of(Other { switch })
+      }
+}
+
+// A refusal's code, and what it lists.
+pub data Objection { code: Text, member: Text, listed: List<Label> }
+
+// Each refusal that a right substitute may get, for a switch that isn't kept.
+pub fn Model.objections(self, substitute: Substitute, label: Label) -> List<Objection> {
+  behind = @kept().filter(other => @leads(label, other))
+  cut_off = if @respects_links(substitute, label) { List<Label>() } else { behind }
+  emptied = @kept().filter(other => @rules[other].is_ruled_out(substitute, label))
+  [
+    Objection { code: "switch_kept", member: "switches", listed: cut_off },
+    Objection { code: "switch_kept", member: "switches", listed: emptied },
+  ].filter(objection => not objection.listed.is_empty())
+}
+
+// It's kept, or each way of retiring it would be refused.
 pub fn Model.has_to_stay(self, label: Label) -> Bool {
   right = every_substitute().filter(each => @can_use(each, label))
   @rules[label].is_kept
-    or (not right.is_empty() and right.all(each => not @harmed_by(each, label).is_empty()))
+    or (not right.is_empty() and right.all(each => not @objections(each, label).is_empty()))
 }
 
 pub fn Model.after_following(self, advice: Advice) -> Model {

@@ -11,6 +11,7 @@ import ./core/names { Name }
 import ./core/redundancy { Replacement, says_on }
 import ./core/retirement {
   Refusal, Suggestion, are_all_suggestions, is_among, kept_switches_survive,
+  kill_switches_still_work,
 }
 import ./core/segments { Segment }
 import ./refusals { listing }
@@ -95,6 +96,15 @@ fn retire(writer: Writer, edit tx: Tx, name: Name, wanted: Retirement) -> Retire
     any stored_board.load returned board { kept_switches_survive(saved, board) }
   }
 
+  // On the board that it saves from, each kept switch would still do all that it did.
+  claim before stored_board.save(_, _, saved, _) {
+    any stored_board.load returned board {
+      any users.all_segments(_, named) returned all {
+        named == board.named_users() and kill_switches_still_work(saved, board, all)
+      }
+    }
+  }
+
   before = stored_board.load(edit tx)
   switches.require_switch(before, name)
   segments = users.all_segments(edit tx, before.named_users())
@@ -120,6 +130,10 @@ fn conflict_for(refusal: Refusal) -> error.Error {
   match refusal {
     :kept => error.conflict("this switch is kept", code: "switch_kept")
     :not_replaceable => error.conflict("that doesn't replace this switch", code: "not_replaceable")
+    :would_cut_off_kept(names) => {
+      conflict = error.conflict("that could cut these kept switches off", code: "switch_kept")
+      listing(conflict, "switches", names)
+    }
     :would_empty_kept(names) => {
       conflict = error.conflict("that would empty these kept switches", code: "switch_kept")
       listing(conflict, "switches", names)

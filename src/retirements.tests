@@ -136,13 +136,12 @@ test "a retirement that would empty kept switches isn't suggested, and its refus
   })
 }
 
-test "a kept switch with no plans or included users to lose isn't in the way" {
+test "a kept switch is in the way even with no plans or included users to lose" {
   with_shop(() => {
     set_switch("cart")
     set_switch("old-cart", "[]", "[1]", `{"cart":"off"}`, exclude: `["bo"]`, keep: "true")
-    expect suggestion_for("cart") is not none
-    expect send_retirement("cart", always_on).json_at("edited.0")
-      == `{"name":"old-cart","plans":[],"groups":[1],"requires":{},"exclude":["bo"],"keep":true}`
+    expect suggestion_for("cart") is none
+    expect send_retirement("cart", always_on).json_at("switches") == `["old-cart"]`
   })
 }
 

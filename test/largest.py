@@ -60,20 +60,26 @@ def retire(name, **replacement):
 
 
 def check_kept():
-    """Ten switches are kept, and so is the last, which is in the way of all that it requires."""
-    for at in range(1, 11):
-        call("PUT", "/switches/{}", NAMES[at], body=switch(prerequisites(at)) | {"keep": True})
+    """The last switch is kept, and is in the way of all that it requires."""
     notice = switch([]) | {"requires": dict.fromkeys(NAMES[:50], "off"), "keep": True}
     call("PUT", "/switches/{}", NAMES[-1], body=notice)
 
     # Those that have a prerequisite can be replaced by it instead.
     suggested = call("GET", "/retirements")["retirements"]
-    assert [each["name"] for each in suggested] == NAMES[11:-1]
+    assert [each["name"] for each in suggested] == NAMES[1:-1]
     assert [each["replacement"]["kind"] for each in suggested] \
-        == ["same_as"] * 39 + ["always_on"] * 449
+        == ["same_as"] * 49 + ["always_on"] * 449
     refused = call("POST", "/switches/{}/retire", NAMES[0],
                    body={"replacement": {"kind": "always_on"}}, status=409)
     assert refused["switches"] == NAMES[-1:]
+
+    # Once ten more are kept, each switch after them has many links.
+    for at in range(1, 11):
+        call("PUT", "/switches/{}", NAMES[at], body=switch(prerequisites(at)) | {"keep": True})
+    assert call("GET", "/retirements")["retirements"] == []
+    refused = call("POST", "/switches/{}/retire", NAMES[-2],
+                   body={"replacement": {"kind": "always_on"}}, status=409)
+    assert refused["switches"] == NAMES[1:11]
 
 
 def check_edits():

@@ -109,6 +109,12 @@ pub spec fn is_right(row: [Bool], board: Board, name: Name, segments: [Segment])
     and every at, segment in segments { row[at] == is_on(board, name, segment) }
 }
 
+pub spec fn has_rows(rows: Answers, board: Board, segments: [Segment]) -> Bool {
+  every name, _ in board.switches {
+    rows.has(name) and is_right(rows[name], board, name, segments)
+  }
+}
+
 pub fn answers(board: Board, segments: [Segment]) -> Answers {
   claim every name: Name { result.has(name) == board.switches.has(name) }
   claim every name, _ in board.switches {
@@ -239,6 +245,24 @@ fn keep_matching(edit row: [Bool], other: [Bool], wanted: Bool) {
   claim every at in 0..row.size { row[at] == ((old row)[at] and other[at] == wanted) }
 
   for at in 0..row.size { row[at] = row[at] and other[at] == wanted }
+}
+
+// Whoever gets the feature is covered, so this only has to look up the others.
+pub fn covers_all(board: Board, name: Name, segments: [Segment], rows: Answers) -> Bool {
+  proved require board.switches.has(name) and has_rows(rows, board, segments)
+  claim result == every segment in segments { covers(board.switches[name], segment) }
+
+  switch = board.switches[name]
+  for at, is_told in rows[name] {
+    if is_told { continue }
+
+    segment = segments[at]
+    if segment.user is some(id) and switch.exclude.has(id) { return false }
+    if switch.plans.has(segment.plan) and switch.groups.has(segment.group) { continue }
+    if not (segment.user is some(id) and switch.include.has(id)) { return false }
+  }
+
+  true
 }
 
 // What a user in this segment is told.

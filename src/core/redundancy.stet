@@ -2,7 +2,7 @@
 // of the catalog's, and not just today's users', so that it also holds for whoever signs up
 // tomorrow.
 import json { Json }
-import ./audience { Answers, is_on, is_right }
+import ./audience { Answers, has_rows, is_on }
 import ./board { Board }
 import ./names { Name }
 import ./segments { Segment }
@@ -48,8 +48,10 @@ pub spec fn replaces(
 pub fn suggestions(
   board: Board,
   segments: [Segment],
+  rows: Answers,
   is_allowed: fn(Name, Replacement) -> Bool,
 ) -> Map<Name, Replacement> {
+  proved require has_rows(rows, board, segments)
   claim every name, replacement in result {
     replaces(replacement, board, name, segments) and is_allowed(name, replacement)
   }
@@ -62,7 +64,6 @@ pub fn suggestions(
     }
   }
 
-  rows = audience.answers(board, segments)
   var found = Map<Name, Replacement>()
   for name, _ in board.switches {
     if first_replacement(board, name, segments, rows, is_allowed) is some(replacement) {
@@ -71,24 +72,6 @@ pub fn suggestions(
   }
 
   found
-}
-
-pub fn can_replace(
-  replacement: Replacement,
-  board: Board,
-  name: Name,
-  segments: [Segment],
-) -> Bool {
-  claim result == replaces(replacement, board, name, segments)
-
-  board.switches.has(name)
-    and fits(replacement, board, name, segments, audience.answers(board, segments))
-}
-
-spec fn has_rows(rows: Answers, board: Board, segments: [Segment]) -> Bool {
-  every name, _ in board.switches {
-    rows.has(name) and is_right(rows[name], board, name, segments)
-  }
 }
 
 fn first_replacement(
@@ -132,7 +115,7 @@ fn first_replacement(
   none
 }
 
-fn fits(
+pub fn fits(
   replacement: Replacement,
   board: Board,
   name: Name,

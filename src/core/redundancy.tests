@@ -4,7 +4,8 @@ import ./segments { Catalog }
 const catalog = Catalog { plans: ["free", "pro"], groups: [1, 2] }
 
 fn suggested(switches: Str, within_catalog: Catalog = catalog) -> Text {
-  json.encode(suggestions(board_of(switches), within_catalog.segments(), (_, _) => true))
+  (board, segments) = (board_of(switches), within_catalog.segments())
+  json.encode(suggestions(board, segments, audience.answers(board, segments), (_, _) => true))
 }
 
 test "a switch that's on for everyone, or for nobody, decides nothing" {

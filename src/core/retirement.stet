@@ -2,8 +2,9 @@
 part proofs/retirement
 
 import json { Json }
-import ./audience { covers, is_on, is_unnamed, unnamed_users_are_alike }
+import ./audience { Answers, covers, has_rows, is_on, is_unnamed, unnamed_users_are_alike }
 import ./board { Board, is_chain, is_circle, needs, prerequisites_come_first }
+import ./links { are_links, is_link, keeps_links }
 import ./names { Group, Name, Plan, UserId }
 import ./redundancy { Replacement, is_candidate, replaces, says_on }
 import ./segments { Segment }
@@ -81,13 +82,12 @@ fn edits_for(board: Board, retired: Name, replacement: Replacement) -> Edits {
   edits
 }
 
-// It's kept, and its edit would take away plans or included users. That part of the edit can't be
-// skipped, since it's what leaves the feature off.
+// It's kept, and its edit would empty it. That part of the edit can't be skipped, since it's what
+// leaves the feature off. If it's already empty, it would come on when it's next given a plan.
 pub spec fn is_in_the_way(switch: Switch, retired: Name, replacement: Replacement) -> Bool {
   switch.is_kept
     and switch.requires.has(retired)
     and edit_for(switch, retired, replacement) is :cover_no_plans
-    and not (switch.plans is :only(plans) and plans.is_empty() and switch.include.is_empty())
 }
 
 fn kept_in_the_way(board: Board, retired: Name, replacement: Replacement) -> List<Name> {
@@ -99,25 +99,39 @@ fn kept_in_the_way(board: Board, retired: Name, replacement: Replacement) -> Lis
   var found = List<Name>()
   for name, switch in board.switches {
     if not switch.is_kept or not switch.requires.has(retired) { continue }
-    if switch.plans.is_empty() and switch.include.is_empty() { continue }
     if edit_for(switch, retired, replacement) is :cover_no_plans { found.push(name) }
   }
 
   found
 }
 
-// The switch isn't kept, and no kept one is in the way.
-pub spec fn spares_kept(replacement: Replacement, board: Board, name: Name) -> Bool {
+// The switch isn't kept, no kept one is cut off, and none is in the way.
+pub spec fn loses_nothing(
+  replacement: Replacement,
+  board: Board,
+  name: Name,
+  segments: [Segment],
+) -> Bool {
   board.switches.get(name) is some(retired)
     and not retired.is_kept
+    and keeps_links(replacement, retired, board, segments)
     and every _, switch in board.switches { not is_in_the_way(switch, name, replacement) }
 }
 
-fn is_allowed(replacement: Replacement, board: Board, name: Name) -> Bool {
-  claim result == spares_kept(replacement, board, name)
+fn is_allowed(
+  replacement: Replacement,
+  board: Board,
+  name: Name,
+  segments: [Segment],
+  rows: Answers,
+  linked: Set<Name>,
+) -> Bool {
+  proved require has_rows(rows, board, segments) and are_links(linked, board)
+  claim result == loses_nothing(replacement, board, name, segments)
 
   board.switches.get(name) is some(retired)
     and not retired.is_kept
+    and links.are_kept_by(replacement, board, name, segments, rows, linked)
     and kept_in_the_way(board, name, replacement).is_empty()
 }
 
@@ -127,7 +141,7 @@ pub spec fn can_retire(
   name: Name,
   segments: [Segment],
 ) -> Bool {
-  replaces(replacement, board, name, segments) and spares_kept(replacement, board, name)
+  replaces(replacement, board, name, segments) and loses_nothing(replacement, board, name, segments)
 }
 
 pub data Suggestion is Json { name: Name, replacement: Replacement, edits: Edits }
@@ -155,7 +169,13 @@ pub fn suggest(board: Board, segments: [Segment]) -> List<Suggestion> {
     board.switches.has(shown.name) and not board.switches[shown.name].is_kept
   }
 
-  found = redundancy.suggestions(board, segments, (name, each) => is_allowed(each, board, name))
+  (rows, linked) = (audience.answers(board, segments), links.find_all(board))
+  found = redundancy.suggestions(
+    board,
+    segments,
+    rows,
+    (name, each) => is_allowed(each, board, name, segments, rows, linked),
+  )
   var shown = List<Suggestion>()
   for name, replacement in found {
     shown.push(Suggestion { name, replacement, edits: edits_for(board, name, replacement) })
@@ -323,7 +343,28 @@ fn rewritten(board: Board, name: Name, retired: Name, replacement: Replacement) 
   edited
 }
 
-pub type Refusal = kept | not_replaceable | would_empty_kept(List<Name>)
+pub type Refusal =
+  | kept
+  | not_replaceable
+  | would_cut_off_kept(List<Name>)
+  | would_empty_kept(List<Name>)
+
+fn require_retirable(board: Board, name: Name, replacement: Replacement, segments: [Segment]) {
+  claim succeeds == can_retire(replacement, board, name, segments)
+  claim if board.switches.has(name) and board.switches[name].is_kept { fails Refusal.kept }
+
+  retired = board.switches.get(name) else fail Refusal.not_replaceable
+  if retired.is_kept { fail Refusal.kept }
+
+  rows = audience.answers(board, segments)
+  if not redundancy.fits(replacement, board, name, segments, rows) { fail Refusal.not_replaceable }
+  if not links.are_kept_by(replacement, board, name, segments, rows, links.find_all(board)) {
+    fail Refusal.would_cut_off_kept(links.kept_behind(board, name))
+  }
+
+  in_the_way = kept_in_the_way(board, name, replacement)
+  if not in_the_way.is_empty() { fail Refusal.would_empty_kept(in_the_way) }
+}
 
 // Returns the board without the switch.
 pub fn retire(board: Board, name: Name, replacement: Replacement, segments: [Segment]) -> Board {
@@ -365,11 +406,7 @@ pub fn retire(board: Board, name: Name, replacement: Replacement, segments: [Seg
     }
   }
 
-  if board.switches.get(name) is some(retired) and retired.is_kept { fail Refusal.kept }
-  if not redundancy.can_replace(replacement, board, name, segments) { fail Refusal.not_replaceable }
-
-  in_the_way = kept_in_the_way(board, name, replacement)
-  if not in_the_way.is_empty() { fail Refusal.would_empty_kept(in_the_way) }
+  require_retirable(board, name, replacement, segments)
 
   proof fits_every_user(replacement, board, name, segments)
   var remaining = Switches()
