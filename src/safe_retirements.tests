@@ -95,3 +95,17 @@ test "a kept switch that's already empty doesn't lose the prerequisite that hold
     expect refusal("switch_kept", "old", always_off).json_at("switches") == `["spare"]`
   })
 }
+
+test "a switch that excludes someone is only retired once it's off for everyone" {
+  with_three_users(() => {
+    set_switch("beta", pro)
+    set_switch("export", requires: `{"beta":"on"}`, exclude: `["ann"]`)
+    set_switch("bulk", groups: "[1]", requires: `{"export":"on"}`)
+    expect suggested() == "[]"
+    expect refusal("switch_excludes", "export", same_as("beta")).json_at("users") == `["ann"]`
+
+    set_switch("export", "[]", requires: `{"beta":"on"}`, exclude: `["ann"]`)
+    expect developer().get("/retirements").json_at("retirements.1")
+      == suggestion("export", always_off, `{"bulk":{"kind":"cover_no_plans"}}`)
+  })
+}
