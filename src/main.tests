@@ -279,6 +279,7 @@ fn try_replacements(edit model: Model, label: Label) {
 
   expect not model.is_required(label) and model.keeps_features_of(before)
   expect model.keeps_setups_of(before) and model.keeps_kill_switches_of(before)
+  expect model.keeps_exclusions_of(before, label)
 }
 
 fn edited_rules(retired: Reply) -> Map<Label, Rule> {
@@ -324,6 +325,7 @@ fn check_advice(model: Model) {
     expect model.objections(advice.replacement, advice.name).is_empty()
     expect not after.is_required(advice.name) and after.keeps_features_of(model)
     expect after.keeps_setups_of(model) and after.keeps_kill_switches_of(model)
+    expect after.keeps_exclusions_of(model, advice.name)
   }
 }
 
@@ -556,5 +558,23 @@ test "retiring a switch that may have links agrees with the model" {
       check_advice(model)
       try_replacements(edit model, :c)
     }
+  })
+}
+
+// Users a and b are on the free plan, so an exclusion of them may decide nothing today.
+test "retiring a switch that excludes someone agrees with the model" {
+  set_time_limit(5m)
+  (required_tiers, state) = each((Set.of([Tier.pro]), true), (Set.of([Tier.free]), false))
+  excluded = each(Set.of([Label.b, :a]), Set.of([Label.c]))
+  tiers: Set<Tier>? = each(none, some(Set<Tier>()))
+  wanted = each(true, false)
+  with_server(() => {
+    var model = first_model()
+    edit_switch(edit model, :a, Rule { ..needing([]), tiers: required_tiers })
+    edit_switch(edit model, :b, Rule { ..needing([(:a, state)]), tiers, excluded })
+    edit_switch(edit model, :c, needing([(:b, wanted)]))
+    check_advice(model)
+    try_replacements(edit model, :b)
+    check_answers(model)
   })
 }

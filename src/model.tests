@@ -280,3 +280,11 @@ pub fn Model.keeps_kill_switches_of(self, before: Model) -> Bool {
     })
   })
 }
+
+// Whoever the retired switch excluded gets the same features as they would have, wherever they move.
+pub fn Model.keeps_exclusions_of(self, before: Model, retired: Label) -> Bool {
+  before.rules[retired].excluded.all(id => @every_member().all(member => {
+    who = Someone { id, member }
+    @rules.all((label, _) => @gets(who, label) == before.gets(who, label))
+  }))
+}

@@ -300,6 +300,15 @@ spec fn has_same_features(first: Board, second: Board, board: Board, segments: [
   }
 }
 
+// Whoever the switch excludes is told by the replacement that it's off, wherever they're moved.
+pub spec fn keeps_exclusions(replacement: Replacement, board: Board, name: Name) -> Bool {
+  every user: Segment {
+    if user.user is some(id) and board.switches[name].exclude.has(id) {
+      not says_on(replacement, board, user)
+    }
+  }
+}
+
 // Returns a remaining switch as it will be after the retirement.
 fn rewritten(board: Board, name: Name, retired: Name, replacement: Replacement) -> Switch {
   proved require board.switches.has(name) and is_candidate(replacement, board, retired)
@@ -373,6 +382,8 @@ pub fn retire(board: Board, name: Name, replacement: Replacement, segments: [Seg
   claim if board.switches.has(name) and board.switches[name].is_kept { fails Refusal.kept }
   claim if succeeds { kept_switches_survive(result, board) }
   claim if succeeds { kill_switches_still_work(result, board, segments) }
+  claim if succeeds { keeps_exclusions(replacement, board, name) }
+  claim if succeeds { board.switches[name].exclude.is_empty() or replacement is :always_off }
 
   // Just that switch goes, and no remaining feature changes for anyone.
   claim if succeeds {
