@@ -23,6 +23,7 @@ None.
 11. Marking a switch as kept, or unmarking it, changes no feature for any user.
 12. If I retire a switch and then change only a kept switch's plans, groups or lists, everyone gets
     the same remaining features as if I hadn't retired it.
+13. A switch that excludes anyone is only ever retired as `always_off`.
 
 ## Other rules
 - A switch's or a plan's name is 1 to 100 ASCII letters, digits, `-`, `_` or `.`, and begins with a

@@ -116,6 +116,22 @@ or has a link of its own. A switch that has a link is only suggested or retired 
 Any other right replacement gets 409 `switch_kept`. Its `switches` lists, sorted, the kept ones that
 the switch requires, directly or through others.
 
+A switch that excludes anyone is only suggested or retired as `always_off`. Any other right
+replacement gets 409 `switch_excludes`, with the excluded, sorted, in `users`.
+
+A retirement can still forget things, since a replacement only has to be right for today's plans,
+groups and named users, and for later changes to kept switches' plans, groups and lists:
+- **A later plan or group.** A switch for `["free", "pro"]` retires as `always_on` if those are the
+  only plans, so a plan that you list later gets its dependents.
+- **An exclusion on one of the retired switch's prerequisites.** Say that `search` is for `pro` users
+  and excludes Ann, who's on `free`, and that `export` requires `paid` and `search` on. If `paid` is
+  for `pro` users too, `export` can retire as `same_as` `paid`. Once Ann moves to `pro`, she then
+  gets its dependents.
+- **An inclusion.** The retired switch's `include` goes with it, even if it would have mattered once
+  that user was moved.
+- **A prerequisite that isn't a link.** If a switch retires as a constant, editing what it required
+  no longer reaches its dependents. So mark a kill switch as kept before you retire others.
+
 The limits are 20 plans, 1,000 groups, 500 switches, 50 prerequisites and 50 named users for each
 switch, and 1,000 users in one `POST`. There's no limit on users, but a count, or a page of an
 audience or a preview, may read them all. So may suggesting and retiring, once anyone is named.

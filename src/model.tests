@@ -214,7 +214,10 @@ pub fn Model.objections(self, substitute: Substitute, label: Label) -> List<Obje
   behind = @kept().filter(other => @leads(label, other))
   cut_off = if @respects_links(substitute, label) { List<Label>() } else { behind }
   emptied = @kept().filter(other => @rules[other].is_ruled_out(substitute, label))
+  forgotten =
+    Label.all.filter(id => @rules[label].excluded.has(id) and substitute is not :always_off)
   [
+    Objection { code: "switch_excludes", member: "users", listed: forgotten },
     Objection { code: "switch_kept", member: "switches", listed: cut_off },
     Objection { code: "switch_kept", member: "switches", listed: emptied },
   ].filter(objection => not objection.listed.is_empty())
@@ -281,7 +284,8 @@ pub fn Model.keeps_kill_switches_of(self, before: Model) -> Bool {
   })
 }
 
-// Whoever the retired switch excluded gets the same features as they would have, wherever they move.
+// Whoever the retired switch excluded gets the same features as they would have, wherever they
+// move.
 pub fn Model.keeps_exclusions_of(self, before: Model, retired: Label) -> Bool {
   before.rules[retired].excluded.all(id => @every_member().all(member => {
     who = Someone { id, member }

@@ -96,6 +96,14 @@ fn retire(writer: Writer, edit tx: Tx, name: Name, wanted: Retirement) -> Retire
     any stored_board.load returned board { kept_switches_survive(saved, board) }
   }
 
+  // Nor does it delete one that excludes anyone, unless that's replaced by `always_off`.
+  claim before stored_board.delete(_, _, deleted) {
+    any stored_board.load returned board {
+      board.switches.get(deleted) is some(switch)
+        and (switch.exclude.is_empty() or wanted.replacement is :always_off)
+    }
+  }
+
   // On the board that it saves from, each kept switch would still do all that it did.
   claim before stored_board.save(_, _, saved, _) {
     any stored_board.load returned board {
@@ -130,6 +138,10 @@ fn conflict_for(refusal: Refusal) -> error.Error {
   match refusal {
     :kept => error.conflict("this switch is kept", code: "switch_kept")
     :not_replaceable => error.conflict("that doesn't replace this switch", code: "not_replaceable")
+    :excludes(ids) => {
+      conflict = error.conflict("that would forget these exclusions", code: "switch_excludes")
+      listing(conflict, "users", ids)
+    }
     :would_cut_off_kept(names) => {
       conflict = error.conflict("that could cut these kept switches off", code: "switch_kept")
       listing(conflict, "switches", names)

@@ -105,7 +105,7 @@ fn kept_in_the_way(board: Board, retired: Name, replacement: Replacement) -> Lis
   found
 }
 
-// The switch isn't kept, no kept one is cut off, and none is in the way.
+// The switch isn't kept, no exclusion is forgotten, and no kept switch is cut off or in the way.
 pub spec fn loses_nothing(
   replacement: Replacement,
   board: Board,
@@ -114,6 +114,7 @@ pub spec fn loses_nothing(
 ) -> Bool {
   board.switches.get(name) is some(retired)
     and not retired.is_kept
+    and (retired.exclude.is_empty() or replacement is :always_off)
     and keeps_links(replacement, retired, board, segments)
     and every _, switch in board.switches { not is_in_the_way(switch, name, replacement) }
 }
@@ -131,6 +132,7 @@ fn is_allowed(
 
   board.switches.get(name) is some(retired)
     and not retired.is_kept
+    and (retired.exclude.is_empty() or replacement is :always_off)
     and links.are_kept_by(replacement, board, name, segments, rows, linked)
     and kept_in_the_way(board, name, replacement).is_empty()
 }
@@ -355,6 +357,7 @@ fn rewritten(board: Board, name: Name, retired: Name, replacement: Replacement) 
 pub type Refusal =
   | kept
   | not_replaceable
+  | excludes(List<UserId>)
   | would_cut_off_kept(List<Name>)
   | would_empty_kept(List<Name>)
 
@@ -367,6 +370,10 @@ fn require_retirable(board: Board, name: Name, replacement: Replacement, segment
 
   rows = audience.answers(board, segments)
   if not redundancy.fits(replacement, board, name, segments, rows) { fail Refusal.not_replaceable }
+  if not retired.exclude.is_empty() and replacement is not :always_off {
+    fail Refusal.excludes(retired.exclude.keys().sorted())
+  }
+
   if not links.are_kept_by(replacement, board, name, segments, rows, links.find_all(board)) {
     fail Refusal.would_cut_off_kept(links.kept_behind(board, name))
   }
@@ -383,7 +390,9 @@ pub fn retire(board: Board, name: Name, replacement: Replacement, segments: [Seg
   claim if succeeds { kept_switches_survive(result, board) }
   claim if succeeds { kill_switches_still_work(result, board, segments) }
   claim if succeeds { keeps_exclusions(replacement, board, name) }
-  claim if succeeds { board.switches[name].exclude.is_empty() or replacement is :always_off }
+  claim if succeeds {
+    board.switches[name].exclude.is_empty() or replacement is :always_off
+  }
 
   // Just that switch goes, and no remaining feature changes for anyone.
   claim if succeeds {
