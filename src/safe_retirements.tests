@@ -29,14 +29,17 @@ fn suggestion(name: Str, replacement: Str, edits: Str) -> Text {
   "\{\"name\":\"{name}\",\"replacement\":{replacement},\"edits\":{edits}}"
 }
 
-fn retire(name: Str, replacement: Str) -> Reply {
-  developer().post("/switches/{name}/retire", "\{\"replacement\":{replacement}}")
+// The edits are left out unless they're given.
+fn retire(name: Str, replacement: Str, edits: Str = "") -> Reply {
+  var members = "\"replacement\":{replacement}"
+  if not edits.is_empty() { members.add(",\"edits\":{edits}") }
+  developer().post("/switches/{name}/retire", "\{{members}}")
 }
 
 // Returns the refusal, which has to be a 409 with that code, and has to change nothing.
-fn refusal(code: Str, name: Str, replacement: Str) -> Reply {
+fn refusal(code: Str, name: Str, replacement: Str, edits: Str = "") -> Reply {
   before = developer().get("/switches").body
-  reply = retire(name, replacement)
+  reply = retire(name, replacement, edits)
   expect reply.status() == 409 and reply.text_at("error") == code
   expect developer().get("/switches").body == before
   reply
@@ -92,7 +95,9 @@ test "a kept switch that's already empty doesn't lose the prerequisite that hold
     set_switch("old", "[]")
     set_switch("spare", "[]", requires: `{"old":"on"}`, keep: "true")
     expect suggested() == "[]"
-    expect refusal("switch_kept", "old", always_off).json_at("switches") == `["spare"]`
+    for edits in ["", `{"spare":{"kind":"cover_no_plans"}}`] {
+      expect refusal("switch_kept", "old", always_off, edits).json_at("switches") == `["spare"]`
+    }
   })
 }
 
@@ -107,5 +112,23 @@ test "a switch that excludes someone is only retired once it's off for everyone"
     set_switch("export", "[]", requires: `{"beta":"on"}`, exclude: `["ann"]`)
     expect developer().get("/retirements").json_at("retirements.1")
       == suggestion("export", always_off, `{"bulk":{"kind":"cover_no_plans"}}`)
+  })
+}
+
+test "a switch that was added since the suggestion isn't emptied until the request shows that" {
+  with_three_users(() => {
+    set_switch("a", "[]")
+    expect suggested() == "[{suggestion("a", always_off, `{}`)}]"
+    set_switch("b", pro, requires: `{"a":"on"}`, include: `["ann"]`)
+
+    present = `{"b":{"kind":"cover_no_plans"}}`
+    for edits in ["", `{}`] {
+      expect refusal("edits_differ", "a", always_off, edits).json_at("edits") == present
+    }
+
+    expect retire("a", always_off, "null").status() == 400
+    expect retire("a", always_off, present).status() == 200
+    expect developer().get("/switches/b").body
+      == `{"name":"b","plans":[],"groups":"all","requires":{},"audience":0}`
   })
 }
