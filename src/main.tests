@@ -3,7 +3,8 @@ import json
 import sim
 import server/scenarios { Reply, anonymous }
 import ./model {
-  Advice, Cohort, Label, Member, Model, Rule, Substitute, Tier, every_substitute, label_of,
+  Advice, Cohort, Label, Member, Model, Rule, Steps, Substitute, Tier, every_step, every_substitute,
+  label_of,
 }
 import ./scene { app, developer, place_user, switch_json, try_switch, with_server, with_shop }
 
@@ -236,9 +237,29 @@ fn all_advice() -> List<Advice> {
   list_at<Advice>(developer().get("/retirements"), "retirements")
 }
 
-fn ask_to_retire(label: Label, substitute: Substitute) -> Reply {
-  body = json.object().put("replacement", substitute).finish()
-  developer().post("/switches/{label.name}/retire", body)
+data Request is json.Json { replacement: Substitute, edits: Steps? }
+
+fn ask_to_retire(label: Label, replacement: Substitute, edits: Steps? = none) -> Reply {
+  developer().post("/switches/{label.name}/retire", json.encode(Request { replacement, edits }))
+}
+
+fn empties_any(steps: Steps) -> Bool { steps.any((_, step) => step is :cover_no_plans) }
+
+// For each switch, its edit is left out or is a drawn one, as it might be in a stale suggestion.
+fn try_other_edits(label: Label, substitute: Substitute, steps: Steps) {
+  var attempts = List<Steps?>()
+  if empties_any(steps) { attempts.push(none) }
+  for other in Label.all {
+    var changed = copy steps
+    changed[other.name] = every_step()[Sim.below(every_step().size)]
+    attempts.extend([changed, steps.filter((name, _) => name != other.name)])
+  }
+
+  for edits in attempts.filter(each => each != some(steps)) {
+    refused = ask_to_retire(label, substitute, edits)
+    expect refused.status() == 409 and refused.text_at("error") == "edits_differ"
+    expect json.try_decode<Steps>(refused.json_at("edits")) == some(steps)
+  }
 }
 
 // Tries every wrong replacement, and then a right one, which needn't be the one that's suggested.
@@ -264,7 +285,7 @@ fn try_replacements(edit model: Model, label: Label) {
 
   right = every_substitute().filter(each => model.can_use(each, label))
   for harmful in right.filter(each => not model.objections(each, label).is_empty()) {
-    refused = ask_to_retire(label, harmful)
+    refused = ask_to_retire(label, harmful, model.steps_for(harmful, label))
     expect refused.status() == 409 and model.objections(harmful, label).any(objection => {
       refused.text_at("error") == objection.code
         and list_at<Label>(refused, objection.member) == objection.listed
@@ -272,11 +293,17 @@ fn try_replacements(edit model: Model, label: Label) {
   }
 
   harmless = right.filter(each => model.objections(each, label).is_empty())
-  retired = ask_to_retire(label, harmless.last() else return)
+  replacement = harmless.last() else return
+  edits = model.steps_for(replacement, label)
+  try_other_edits(label, replacement, edits)
+
+  gives_edits = empties_any(edits) or Sim.below(2) == 0
+  retired = ask_to_retire(label, replacement, if gives_edits { some(edits) } else { none })
   before = copy model
   model.rules.swap_remove(label)
   for edited, rule in edited_rules(retired) { model.rules[edited] = rule }
 
+  expect model == before.after_following(Advice { name: label, replacement, edits })
   expect not model.is_required(label) and model.keeps_features_of(before)
   expect model.keeps_setups_of(before) and model.keeps_kill_switches_of(before)
   expect model.keeps_exclusions_of(before, label)
@@ -298,7 +325,8 @@ fn follow(edit model: Model, advice: Advice, way: Way) {
 
   edited = after.rules.filter((label, _) => advice.edits.has(label.name))
   match way {
-    :by_request => expect edited_rules(ask_to_retire(advice.name, advice.replacement)) == edited
+    :by_request =>
+      expect edited_rules(ask_to_retire(advice.name, advice.replacement, advice.edits)) == edited
     :by_hand => {
       for label, rule in edited {
         edit_switch(edit model, label, rule)

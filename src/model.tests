@@ -230,6 +230,35 @@ pub fn Model.has_to_stay(self, label: Label) -> Bool {
     or (not right.is_empty() and right.all(each => not @objections(each, label).is_empty()))
 }
 
+pub type Steps = Map<Text, Step>
+
+pub fn every_step() -> List<Step> {
+  var all: List<Step> = [:drop_prerequisite, :cover_no_plans]
+  for switch in Label.all {
+    all.extend([Wanted.on, :off].map(state => Step.require_instead(Need { switch, state })))
+  }
+
+  all
+}
+
+fn Rule.step_for(self, substitute: Substitute, label: Label) -> Step {
+  if @is_ruled_out(substitute, label) { return :cover_no_plans }
+  (switch, is_on) = match substitute {
+    :always_on | :always_off => return :drop_prerequisite
+    :same_as(other) => (other.switch, @needs[label])
+    :opposite_of(other) => (other.switch, not @needs[label])
+  }
+
+  if @needs.has(switch) { return :drop_prerequisite }
+  :require_instead(Need { switch, state: if is_on { :on } else { :off } })
+}
+
+// The edits that retiring would make, last switch first, which isn't how the service lists them.
+pub fn Model.steps_for(self, substitute: Substitute, label: Label) -> Steps {
+  dependents = Label.all.filter(other => @rules.get(other) is some(rule) and rule.needs.has(label))
+  Map.of(dependents.reversed(), other => (other.name, @rules[other].step_for(substitute, label)))
+}
+
 pub fn Model.after_following(self, advice: Advice) -> Model {
   var after = copy self
   for name, step in advice.edits {
