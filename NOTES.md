@@ -24,6 +24,8 @@ None.
 12. If I retire a switch and then change only a kept switch's plans, groups or lists, everyone gets
     the same remaining features as if I hadn't retired it.
 13. A switch that excludes anyone is only ever retired as `always_off`.
+14. No retirement empties a switch unless my request shows that edit, and one that gives `edits`
+    makes exactly those.
 
 ## Other rules
 - A switch's or a plan's name is 1 to 100 ASCII letters, digits, `-`, `_` or `.`, and begins with a
@@ -52,6 +54,9 @@ None.
   moment, with or without users, and for each user whom any switch names, in the plan and group that
   they then have. It promises nothing about later plans and groups.
 - Each suggestion holds for the switches as they stand, so ask again after each retirement.
+- A retirement's `edits` gets 400 if it's null, isn't in a suggestion's form, or has a switch twice.
+  The body may be up to 1 MiB, which any suggestion fits in, and a larger one gets 413.
+- `cover_no_plans` has to be shown in `edits` even if that switch is already empty.
 - `cover_no_plans` also empties that switch's `include`. Otherwise the edits leave both lists alone.
 - A switch's `keep` is false if it's left out, and anything but `true` or `false` gets 400. A reply
   shows it only if it's true.

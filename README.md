@@ -56,7 +56,7 @@ Now `cart` decides nothing. Change your app to use the replacement in its place,
 
     dev GET /retirements
     # {"retirements":[{"name":"cart","replacement":{"kind":"always_on"},"edits":{"one-click":{"kind":"drop_prerequisite"}}}]}
-    dev POST /switches/cart/retire '{"replacement": {"kind": "always_on"}}'
+    dev POST /switches/cart/retire '{"replacement": {"kind": "always_on"}, "edits": {"one-click": {"kind": "drop_prerequisite"}}}'
     # {"edited":[{"name":"one-click","plans":"all","groups":[1],"requires":{}}]}
 
 Open a feature to every pro user and to Ann, but keep Bo on the old behavior:
@@ -86,7 +86,7 @@ A kill switch decides nothing today, on purpose. Mark it as kept, and it's never
 | `GET /switches/:name/audience` | A page of the users who get the feature |
 | `POST /switches/:name/preview` | What that `PUT` would do: totals for each feature, and a page of users |
 | `GET /retirements` | The switches that decide nothing and can be retired, each with its replacement and edits |
-| `POST /switches/:name/retire` | Makes those edits and removes the switch, or gets 409 if the replacement is no longer right, or a kept switch would be lost or emptied |
+| `POST /switches/:name/retire` | Makes those edits and removes the switch, or gets 409 if the replacement or the edits are no longer right, or a kept switch or an exclusion stands in the way |
 | `GET /healthz` | Whether it's up. It needs no token |
 
 A page has `items`, and a `next` to pass as `?after=` if there are more. `?limit=` shortens it. A
@@ -101,6 +101,10 @@ else happens: nothing (`drop_prerequisite`), it requires another (`require_inste
 and its `include` are emptied, because its conditions could never be met (`cover_no_plans`). If you
 make the edits by hand, send the rest of each switch back as it was, with its lists and its `keep`.
 Ask for the suggestions again after each retirement, since two suggestions' edits may clash.
+
+A request to retire may give the suggestion's `edits` beside its `replacement`. If they aren't just
+the edits that retiring would now make, in any order, it gets 409 `edits_differ`, with the present
+ones in `edits`. A request without `edits` gets that refusal only if it needs a `cover_no_plans`.
 
 Retiring another switch may edit a kept switch's prerequisites, and nothing else of it. So a
 replacement that needs `cover_no_plans` for a kept switch isn't suggested, even if that's already

@@ -114,7 +114,8 @@ fn retire_search() {
       `"name":"search","replacement":{"kind":"always_on"},"edits":{"old-search":{"kind":"cover_no_plans"}}`
     )
 
-  expect retire("search", "always_on").status() == 200
+  body = `{"replacement":{"kind":"always_on"},"edits":{"old-search":{"kind":"cover_no_plans"}}}`
+  expect developer().post("/switches/search/retire", body).status() == 200
   expect developer().get("/switches/old-search").body
     == `{"name":"old-search","plans":[],"groups":"all","requires":{},"exclude":["bo"],"audience":0}`
   check_audience("old-search", [])

@@ -4,7 +4,7 @@ import json { Json }
 import server/http
 
 // Adds a member to the JSON that the caller is sent.
-pub fn listing<T: Json>(take refusal: error.Error, member: Str, items: List<T>) -> error.Error {
+pub fn listing<T: Json>(take refusal: error.Error, member: Str, items: T) -> error.Error {
   error.with_attachment(refusal, member, json.encode(items).into_bytes())
 }
 

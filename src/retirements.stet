@@ -10,8 +10,8 @@ import ./core/board { Board, Flaw, needs }
 import ./core/names { Name }
 import ./core/redundancy { Replacement, says_on }
 import ./core/retirement {
-  Refusal, Suggestion, are_all_suggestions, is_among, kept_switches_survive,
-  kill_switches_still_work,
+  Edits, Refusal, Suggestion, are_all_suggestions, has_only_shown_edits, is_among,
+  kept_switches_survive, kill_switches_still_work,
 }
 import ./core/segments { Segment }
 import ./refusals { listing }
@@ -21,8 +21,14 @@ import ./users
 
 pub fn add_routes(edit router: http.Router<Text>) {
   router.query("GET /retirements", list_suggestions)
-  router.change("POST /switches/:name/retire", retire)
+  router.with(
+    http.Options { max_body: max_request_size },
+    large => large.change("POST /switches/:name/retire", retire),
+  )
 }
+
+// The largest suggestion's edits take 130 KB, or 710 KB if the client escapes every character.
+const max_request_size = 1 << 20
 
 data Suggestions is Json { retirements: List<Suggestion> }
 
@@ -47,8 +53,11 @@ fn suggest(request: http.Request, board: Board, segments: [Segment]) -> List<Sug
   request.compute(() => retirement.suggest(board, segments))
 }
 
-// The caller says what their app now uses in the switch's place, since a suggestion can go stale.
-data Retirement is Json { replacement: Replacement }
+// A suggestion can go stale, so the caller says what their app now uses in the switch's place, and
+// may say which edits they were shown.
+data Retirement { replacement: Replacement, edits: Edits? }
+Retirement is Json { null_is_none = false }
+
 data Retired is Json { edited: List<NamedSwitch> }
 
 fn retire(writer: Writer, edit tx: Tx, name: Name, wanted: Retirement) -> Retired {
@@ -104,6 +113,11 @@ fn retire(writer: Writer, edit tx: Tx, name: Name, wanted: Retirement) -> Retire
     }
   }
 
+  // It saves no edit that the request doesn't allow.
+  claim before stored_board.save(_, _, saved, _) {
+    any stored_board.load returned board { has_only_shown_edits(saved, board, name, wanted.edits) }
+  }
+
   // On the board that it saves from, each kept switch would still do all that it did.
   claim before stored_board.save(_, _, saved, _) {
     any stored_board.load returned board {
@@ -116,7 +130,9 @@ fn retire(writer: Writer, edit tx: Tx, name: Name, wanted: Retirement) -> Retire
   before = stored_board.load(edit tx)
   switches.require_switch(before, name)
   segments = users.all_segments(edit tx, before.named_users())
-  after = retirement.retire(before, name, wanted.replacement, segments) catch failure {
+  after = retirement.retire(
+    before, name, wanted.replacement, wanted.edits, segments,
+  ) catch failure {
     match failure {
       Refusal(refusal) => fail conflict_for(refusal)
       Flaw(_) => panic("`retire` is proved to leave no flaw")
@@ -149,6 +165,10 @@ fn conflict_for(refusal: Refusal) -> error.Error {
     :would_empty_kept(names) => {
       conflict = error.conflict("that would empty these kept switches", code: "switch_kept")
       listing(conflict, "switches", names)
+    }
+    :edits_differ(present) => {
+      conflict = error.conflict("retiring would now make these edits", code: "edits_differ")
+      listing(conflict, "edits", present)
     }
   }
 }

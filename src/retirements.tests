@@ -12,6 +12,14 @@ fn send_retirement(name: Str, replacement: Str) -> Reply {
   developer().post("/switches/{name}/retire", "\{\"replacement\":{replacement}}")
 }
 
+const cart_edits: Str =
+  `{"old-cart":{"kind":"cover_no_plans"},"one-click":{"kind":"drop_prerequisite"}}`
+
+// Retires the shop's cart once it's on for everyone, which empties old-cart.
+fn retire_cart() -> Reply {
+  developer().post("/switches/cart/retire", "\{\"replacement\":{always_on},\"edits\":{cart_edits}}")
+}
+
 fn suggestion_for(name: Str) -> Text? {
   listed = developer().get("/retirements")
   for at in 0..listed.int_at("retirements.size") {
@@ -24,11 +32,10 @@ fn suggestion_for(name: Str) -> Text? {
 test "a finished rollout is suggested with its edits, and retiring it makes them" {
   with_shop(() => {
     set_switch("cart", `["free","pro","team"]`, "[1,2,3]")
-    edits = `{"old-cart":{"kind":"cover_no_plans"},"one-click":{"kind":"drop_prerequisite"}}`
     expect suggestion_for("cart")
-      == "\{\"name\":\"cart\",\"replacement\":{always_on},\"edits\":{edits}}"
+      == "\{\"name\":\"cart\",\"replacement\":{always_on},\"edits\":{cart_edits}}"
 
-    retired = send_retirement("cart", always_on)
+    retired = retire_cart()
     expect retired.json_at("edited.0")
       == `{"name":"old-cart","plans":[],"groups":"all","requires":{}}`
     expect retired.json_at("edited.1")
@@ -85,7 +92,7 @@ test "only a switch that's left with no plans loses its included users" {
     set_switch("cart", include: `["di"]`)
     set_switch("old-cart", "[]", "[]", `{"cart":"off"}`, `["ann"]`, `["bo"]`)
     set_switch("one-click", "[]", "[]", `{"cart":"on"}`, `["ann"]`, `["bo"]`)
-    retired = send_retirement("cart", always_on)
+    retired = retire_cart()
     expect retired.json_at("edited.0")
       == `{"name":"old-cart","plans":[],"groups":[],"requires":{},"exclude":["bo"]}`
     expect retired.json_at("edited.1")
@@ -169,7 +176,7 @@ test "a switch that's marked as kept during a retirement ends up as it was sent"
       set_switch("old-cart", requires: `{"cart":"off"}`)
       statuses = tasks.map_index(2, at => {
         _ = tasks.sleep(if at == 0 { 150ms } else { 40ms * step })
-        if at == 0 { return send_retirement("cart", always_on).status() }
+        if at == 0 { return retire_cart().status() }
         try_switch(name, switch_json(requires: requires, keep: "true")).status()
       })
 
@@ -190,20 +197,21 @@ test "a switch that's marked as kept during a retirement ends up as it was sent"
 test "a switch that comes to require one as it's retired is either edited or refused" {
   with_shop(() => {
     set_switch("cart")
-    delay = each(0s, 1s)
+    expect developer().delete("/switches/old-cart").status() == 204
+    delays = each([0s, 0s], [1s, 0s], [0s, 1s])
     statuses = tasks.map_index(2, at => {
+      _ = tasks.sleep(delays[at])
       if at == 1 {
-        return try_switch("legacy", switch_json(requires: `{"cart":"off"}`)).status()
+        return try_switch("legacy", switch_json(requires: `{"cart":"on"}`)).status()
       }
 
-      _ = tasks.sleep(delay)
       send_retirement("cart", always_on).status()
     })
 
     told = app().get("/users/ann/features/legacy")
     expect statuses[0] == 200
     if statuses[1] == 200 {
-      expect told.body == `{"on":false}`
+      expect told.body == `{"on":true}`
     } else {
       expect statuses[1] == 422 and told.status() == 404
     }
@@ -222,7 +230,7 @@ test "whoever asks during a retirement sees all of it or none" {
     scenarios.set_peer("sql", :slow(10ms))
     var replies = tasks.map_index(60, at => {
       _ = tasks.sleep(5ms * at)
-      if at == 10 { send_retirement("cart", always_on) } else { developer().get(path) }
+      if at == 10 { retire_cart() } else { developer().get(path) }
     })
 
     expect replies.remove(10).status() == 200
@@ -235,7 +243,7 @@ test "a retirement is saved whole or not at all, whatever fails" {
   with_shop(() => {
     set_switch("cart")
     before = developer().get("/switches").json_at("switches")
-    reply = simulate(() => send_retirement("cart", always_on))
+    reply = simulate(() => retire_cart())
     expect scenarios.becomes_true(5m, () => developer().get("/switches").end is :status(200))
 
     old_cart = `{"name":"old-cart","plans":[],"groups":"all","requires":{},"audience":0}`

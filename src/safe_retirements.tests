@@ -1,7 +1,8 @@
 // A retirement mustn't lose a kill switch, a switch's setup or an exclusion.
 import keys
+import tasks
 import server/scenarios { Reply }
-import ./scene { developer, place_user, set_switch, switch_json, with_server }
+import ./scene { developer, place_user, set_switch, switch_json, try_switch, with_server }
 
 with scenarios
 with Keys, keys.KeyChecks = scene.fake_keys()
@@ -130,5 +131,56 @@ test "a switch that was added since the suggestion isn't emptied until the reque
     expect retire("a", always_off, present).status() == 200
     expect developer().get("/switches/b").body
       == `{"name":"b","plans":[],"groups":"all","requires":{},"audience":0}`
+  })
+}
+
+test "edits that are malformed get 400, and change nothing" {
+  with_three_users(() => {
+    set_switch("a")
+    set_switch("b", requires: `{"a":"on"}`)
+    for edits in [
+      "[]",
+      `""`,
+      `[["b",{"kind":"drop_prerequisite"}]]`,
+      `{"b":null}`,
+      `{"b":{}}`,
+      `{"b":"drop_prerequisite"}`,
+      `{"b":{"kind":"drop"}}`,
+      `{"b":{"kind":"drop_prerequisite","switch":"a"}}`,
+      `{"b":{"kind":"require_instead","switch":"a"}}`,
+      `{"b":{"kind":"require_instead","switch":"a","state":true}}`,
+      `{"b c":{"kind":"drop_prerequisite"}}`,
+      `{"b":{"kind":"cover_no_plans"},"b":{"kind":"drop_prerequisite"}}`,
+    ] {
+      expect retire("a", always_on, edits).status() == 400
+    }
+
+    expect developer().get("/switches/b").json_at("requires") == `{"a":"on"}`
+  })
+}
+
+test "a switch that's added during a retirement is never emptied" {
+  set_time_limit(120s)
+  edits = each("", `{}`)
+  with_three_users(() => {
+    scenarios.set_peer("sql", :slow(10ms))
+    var outcomes = Set<Int>()
+    for step in 0..10 {
+      _ = developer().delete("/switches/b")
+      set_switch("a", "[]")
+      statuses = tasks.map_index(2, at => {
+        _ = tasks.sleep(if at == 0 { 150ms } else { 40ms * step })
+        if at == 0 { return retire("a", always_off, edits).status() }
+        try_switch("b", switch_json(pro, requires: `{"a":"on"}`)).status()
+      })
+
+      outcomes.add(statuses[0])
+      expect statuses == [200, 422] or statuses == [409, 200]
+      if statuses[1] == 200 {
+        expect developer().get("/switches/b").json_at("plans") == pro
+      }
+    }
+
+    expect outcomes == Set.of([200, 409])
   })
 }

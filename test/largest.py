@@ -55,8 +55,9 @@ def check_answers():
     assert len(call("GET", "/retirements")["retirements"]) == 500
 
 
-def retire(name, **replacement):
-    return call("POST", "/switches/{}/retire", name, body={"replacement": replacement})["edited"]
+def retire(name, replacement, status=200, **more):
+    body = {"replacement": replacement, **more}
+    return call("POST", "/switches/{}/retire", name, body=body, status=status)
 
 
 def check_kept():
@@ -69,17 +70,13 @@ def check_kept():
     assert [each["name"] for each in suggested] == NAMES[1:-1]
     assert [each["replacement"]["kind"] for each in suggested] \
         == ["same_as"] * 49 + ["always_on"] * 449
-    refused = call("POST", "/switches/{}/retire", NAMES[0],
-                   body={"replacement": {"kind": "always_on"}}, status=409)
-    assert refused["switches"] == NAMES[-1:]
+    assert retire(NAMES[0], {"kind": "always_on"}, 409)["switches"] == NAMES[-1:]
 
     # Once ten more are kept, each switch after them has many links.
     for at in range(1, 11):
         call("PUT", "/switches/{}", NAMES[at], body=switch(prerequisites(at)) | {"keep": True})
     assert call("GET", "/retirements")["retirements"] == []
-    refused = call("POST", "/switches/{}/retire", NAMES[-2],
-                   body={"replacement": {"kind": "always_on"}}, status=409)
-    assert refused["switches"] == NAMES[1:11]
+    assert retire(NAMES[-2], {"kind": "always_on"}, 409)["switches"] == NAMES[1:11]
 
 
 def check_edits():
@@ -90,11 +87,16 @@ def check_edits():
     # The first and the last change places.
     call("PUT", "/switches/{}", last, body=switch([]))
     call("PUT", "/switches/{}", first, body=switch([last]))
-    edited = retire(first, kind="same_as", switch=last)
+
+    # These are the largest edits that a suggestion can have.
+    same_as = {"kind": "same_as", "switch": last}
+    edits = dict.fromkeys(NAMES[1:-1], {"kind": "require_instead", "switch": last, "state": "on"})
+    assert retire(first, same_as, 409, edits={})["edits"] == edits
+    edited = retire(first, same_as, edits=edits)["edited"]
     assert [each["requires"][last] for each in edited] == ["on"] * 498
     call("PUT", "/switches/{}", first, body=switch(NAMES[-50:]))
 
-    assert len(retire(last, kind="always_on")) == 499
+    assert len(retire(last, {"kind": "always_on"})["edited"]) == 499
     assert call("GET", "/switches/{}", first)["audience"] == 20_000
     call("DELETE", "/switches/{}", first, status=204)
 

@@ -360,6 +360,7 @@ pub type Refusal =
   | excludes(List<UserId>)
   | would_cut_off_kept(List<Name>)
   | would_empty_kept(List<Name>)
+  | edits_differ(Edits)
 
 fn require_retirable(board: Board, name: Name, replacement: Replacement, segments: [Segment]) {
   claim succeeds == can_retire(replacement, board, name, segments)
@@ -382,13 +383,74 @@ fn require_retirable(board: Board, name: Name, replacement: Replacement, segment
   if not in_the_way.is_empty() { fail Refusal.would_empty_kept(in_the_way) }
 }
 
+// The request gives just the edits that retiring would make, or gives none and nothing is emptied.
+pub spec fn is_expected(
+  expected: Edits?,
+  board: Board,
+  name: Name,
+  replacement: Replacement,
+) -> Bool {
+  if expected is some(edits) {
+    are_suggested(edits, board, name, replacement)
+  } else {
+    every _, switch in board.switches {
+      if switch.requires.has(name) { edit_for(switch, name, replacement) is not :cover_no_plans }
+    }
+  }
+}
+
+fn require_expected(expected: Edits?, board: Board, name: Name, replacement: Replacement) {
+  claim succeeds == is_expected(expected, board, name, replacement)
+
+  present = edits_for(board, name, replacement)
+  is_as_expected = if expected is some(edits) {
+    edits == present
+  } else {
+    not present.any((_, each) => each is :cover_no_plans)
+  }
+
+  if not is_as_expected { fail Refusal.edits_differ(present) }
+}
+
+// No switch is emptied unless the request shows that, and if it gives edits, just those are made.
+pub spec fn has_only_shown_edits(
+  after: Board,
+  before: Board,
+  retired: Name,
+  expected: Edits?,
+) -> Bool {
+  if expected is some(edits) {
+    every name, _ in edits { after.switches.has(name) } and every name, now in after.switches {
+      before.switches.get(name) is some(was)
+        and if edits.has(name) {
+          follows(now, was, retired, edits[name])
+        } else {
+          identical(now, was)
+        }
+    }
+  } else {
+    every name, now in after.switches {
+      before.switches.get(name) is some(was) and has_same_setup(now, was)
+    }
+  }
+}
+
 // Returns the board without the switch.
-pub fn retire(board: Board, name: Name, replacement: Replacement, segments: [Segment]) -> Board {
-  claim succeeds == can_retire(replacement, board, name, segments)
+pub fn retire(
+  board: Board,
+  name: Name,
+  replacement: Replacement,
+  expected: Edits?,
+  segments: [Segment],
+) -> Board {
+  claim succeeds
+    == (can_retire(replacement, board, name, segments)
+      and is_expected(expected, board, name, replacement))
   claim succeeds or fails Refusal
   claim if board.switches.has(name) and board.switches[name].is_kept { fails Refusal.kept }
   claim if succeeds { kept_switches_survive(result, board) }
   claim if succeeds { kill_switches_still_work(result, board, segments) }
+  claim if succeeds { has_only_shown_edits(result, board, name, expected) }
   claim if succeeds { keeps_exclusions(replacement, board, name) }
   claim if succeeds {
     board.switches[name].exclude.is_empty() or replacement is :always_off
@@ -427,6 +489,7 @@ pub fn retire(board: Board, name: Name, replacement: Replacement, segments: [Seg
   }
 
   require_retirable(board, name, replacement, segments)
+  require_expected(expected, board, name, replacement)
 
   proof fits_every_user(replacement, board, name, segments)
   var remaining = Switches()

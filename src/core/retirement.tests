@@ -11,11 +11,12 @@ test "a switch that required an always-on switch to be off doesn't come on" {
     \{"done": \{"plans": "all", "groups": "all", "requires": \{}},
      "fallback": \{"plans": "all", "groups": "all", "requires": \{"done": "off"}}}
     """)
-  after = retire(board, "done", :always_on, everyone)
+  emptying: Edits = Map.of_pairs([("fallback", Edit.cover_no_plans)])
+  after = retire(board, "done", :always_on, emptying, everyone)
   expect after.switches
     == board_of(`{"fallback":{"plans":[],"groups":"all","requires":{}}}`).switches
-  expect retire(board, "done", :always_off, everyone) fails Refusal.not_replaceable
-  expect retire(board, "absent", :always_off, everyone) fails Refusal.not_replaceable
+  expect retire(board, "done", :always_off, none, everyone) fails Refusal.not_replaceable
+  expect retire(board, "absent", :always_off, none, everyone) fails Refusal.not_replaceable
 }
 
 // Four switches, each of which covers some of two plans and may require any of those before it.
@@ -43,7 +44,7 @@ test "on every small board, following any suggestion leaves the other features a
   for number in 0..3.pow(10) {
     board = small_board(number)
     for shown in suggest(board, everyone) {
-      after = retire(board, shown.name, shown.replacement, everyone)
+      after = retire(board, shown.name, shown.replacement, shown.edits, everyone)
       for segment in everyone {
         expect audience.features(after, segment)
           == audience.features(board, segment).filter((other, _) => other != shown.name)
