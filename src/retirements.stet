@@ -7,6 +7,7 @@ import server/verbs { Verbs }
 import ./access { Developer, Writer }
 import ./core/audience { is_on }
 import ./core/board { Board, Flaw, needs }
+import ./core/links
 import ./core/names { Name }
 import ./core/redundancy { Replacement, says_on }
 import ./core/retirement {
@@ -134,7 +135,7 @@ fn retire(writer: Writer, edit tx: Tx, name: Name, wanted: Retirement) -> Retire
     before, name, wanted.replacement, wanted.edits, segments,
   ) catch failure {
     match failure {
-      Refusal(refusal) => fail conflict_for(refusal)
+      Refusal(refusal) => fail conflict_for(refusal, before, name)
       Flaw(_) => panic("`retire` is proved to leave no flaw")
     }
   }
@@ -150,17 +151,17 @@ fn retire(writer: Writer, edit tx: Tx, name: Name, wanted: Retirement) -> Retire
   Retired { edited: dependents.map(dependent => switches.named(after, dependent)) }
 }
 
-fn conflict_for(refusal: Refusal) -> error.Error {
+fn conflict_for(refusal: Refusal, board: Board, name: Name) -> error.Error {
   match refusal {
     :kept => error.conflict("this switch is kept", code: "switch_kept")
     :not_replaceable => error.conflict("that doesn't replace this switch", code: "not_replaceable")
-    :excludes(ids) => {
+    :excludes => {
       conflict = error.conflict("that would forget these exclusions", code: "switch_excludes")
-      listing(conflict, "users", ids)
+      listing(conflict, "users", board.switches[name].exclude.keys().sorted())
     }
-    :would_cut_off_kept(names) => {
+    :would_cut_off_kept => {
       conflict = error.conflict("that could cut these kept switches off", code: "switch_kept")
-      listing(conflict, "switches", names)
+      listing(conflict, "switches", links.kept_behind(board, name))
     }
     :would_empty_kept(names) => {
       conflict = error.conflict("that would empty these kept switches", code: "switch_kept")

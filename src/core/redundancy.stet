@@ -44,75 +44,28 @@ pub spec fn replaces(
   }
 }
 
-// Returns an allowed replacement for each switch that has one, and prefers a constant.
-pub fn suggestions(
-  board: Board,
-  segments: [Segment],
-  rows: Answers,
-  is_allowed: fn(Name, Replacement) -> Bool,
-) -> Map<Name, Replacement> {
-  proved require has_rows(rows, board, segments)
-  claim every name, replacement in result {
-    replaces(replacement, board, name, segments) and is_allowed(name, replacement)
+// Returns all that might replace the switch, with the constants first.
+pub fn candidates(board: Board, name: Name) -> List<Replacement> {
+  require board.switches.has(name)
+  claim every replacement: Replacement {
+    if is_candidate(replacement, board, name) { result.has(replacement) }
   }
 
-  claim every name: Name {
-    every replacement: Replacement {
-      if replaces(replacement, board, name, segments) and is_allowed(name, replacement) {
-        result.has(name)
+  var found: List<Replacement> = [:always_on, :always_off]
+  required = board.switches[name].requires.keys()
+  for at, switch in required {
+    invariant found.has(:always_on) and found.has(:always_off)
+    invariant every other: Prerequisite {
+      if required[..at].has(other.switch) {
+        found.has(:same_as(other)) and found.has(:opposite_of(other))
       }
     }
-  }
 
-  var found = Map<Name, Replacement>()
-  for name, _ in board.switches {
-    if first_replacement(board, name, segments, rows, is_allowed) is some(replacement) {
-      found[name] = replacement
-    }
+    found.push(:same_as(Prerequisite { switch }))
+    found.push(:opposite_of(Prerequisite { switch }))
   }
 
   found
-}
-
-fn first_replacement(
-  board: Board,
-  name: Name,
-  segments: [Segment],
-  rows: Answers,
-  is_allowed: fn(Name, Replacement) -> Bool,
-) -> Replacement? {
-  proved require board.switches.has(name) and has_rows(rows, board, segments)
-  claim if result is some(replacement) {
-    replaces(replacement, board, name, segments) and is_allowed(name, replacement)
-  }
-
-  claim every replacement: Replacement {
-    if replaces(replacement, board, name, segments) and is_allowed(name, replacement) {
-      result is not none
-    }
-  }
-
-  if fits(:always_on, board, name, segments, rows) and is_allowed(name, :always_on) {
-    return :always_on
-  }
-
-  if fits(:always_off, board, name, segments, rows) and is_allowed(name, :always_off) {
-    return :always_off
-  }
-
-  for switch, _ in board.switches[name].requires {
-    other = Prerequisite { switch }
-    if fits(:same_as(other), board, name, segments, rows) and is_allowed(name, :same_as(other)) {
-      return :same_as(other)
-    }
-
-    if fits(:opposite_of(other), board, name, segments, rows)
-        and is_allowed(name, :opposite_of(other)) {
-      return :opposite_of(other)
-    }
-  }
-
-  none
 }
 
 pub fn fits(

@@ -1,11 +1,12 @@
 import ./examples { board_of }
+import ./retirement
 import ./segments { Catalog }
 
 const catalog = Catalog { plans: ["free", "pro"], groups: [1, 2] }
 
 fn suggested(switches: Str, within_catalog: Catalog = catalog) -> Text {
-  (board, segments) = (board_of(switches), within_catalog.segments())
-  json.encode(suggestions(board, segments, audience.answers(board, segments), (_, _) => true))
+  shown = retirement.suggest(board_of(switches), within_catalog.segments())
+  json.encode(Map.of(shown, each => (each.name, each.replacement)))
 }
 
 test "a switch that's on for everyone, or for nobody, decides nothing" {

@@ -119,24 +119,6 @@ pub spec fn loses_nothing(
     and every _, switch in board.switches { not is_in_the_way(switch, name, replacement) }
 }
 
-fn is_allowed(
-  replacement: Replacement,
-  board: Board,
-  name: Name,
-  segments: [Segment],
-  rows: Answers,
-  linked: Set<Name>,
-) -> Bool {
-  proved require has_rows(rows, board, segments) and are_links(linked, board)
-  claim result == loses_nothing(replacement, board, name, segments)
-
-  board.switches.get(name) is some(retired)
-    and not retired.is_kept
-    and (retired.exclude.is_empty() or replacement is :always_off)
-    and links.are_kept_by(replacement, board, name, segments, rows, linked)
-    and kept_in_the_way(board, name, replacement).is_empty()
-}
-
 pub spec fn can_retire(
   replacement: Replacement,
   board: Board,
@@ -144,6 +126,60 @@ pub spec fn can_retire(
   segments: [Segment],
 ) -> Bool {
   replaces(replacement, board, name, segments) and loses_nothing(replacement, board, name, segments)
+}
+
+pub type Refusal =
+  | kept
+  | not_replaceable
+  | excludes
+  | would_cut_off_kept
+  | would_empty_kept(List<Name>)
+  | edits_differ(Edits)
+
+fn refusal_of(
+  replacement: Replacement,
+  board: Board,
+  name: Name,
+  segments: [Segment],
+  rows: Answers,
+  linked: Set<Name>,
+) -> Refusal? {
+  proved require has_rows(rows, board, segments) and are_links(linked, board)
+  claim (result is none) == can_retire(replacement, board, name, segments)
+  claim if board.switches.has(name) and board.switches[name].is_kept { result is some(:kept) }
+
+  retired = board.switches.get(name) else return :not_replaceable
+  if retired.is_kept { return :kept }
+  if not redundancy.fits(replacement, board, name, segments, rows) { return :not_replaceable }
+  if not retired.exclude.is_empty() and replacement is not :always_off { return :excludes }
+  if not links.are_kept_by(replacement, board, name, segments, rows, linked) {
+    return :would_cut_off_kept
+  }
+
+  in_the_way = kept_in_the_way(board, name, replacement)
+  if in_the_way.is_empty() { none } else { :would_empty_kept(in_the_way) }
+}
+
+// Returns a replacement that the switch can be retired with, and prefers a constant.
+fn first_replacement(
+  board: Board,
+  name: Name,
+  segments: [Segment],
+  rows: Answers,
+  linked: Set<Name>,
+) -> Replacement? {
+  proved require board.switches.has(name) and has_rows(rows, board, segments)
+  proved require are_links(linked, board)
+  claim if result is some(replacement) { can_retire(replacement, board, name, segments) }
+  claim every replacement: Replacement {
+    if can_retire(replacement, board, name, segments) { result is not none }
+  }
+
+  for replacement in redundancy.candidates(board, name) {
+    if refusal_of(replacement, board, name, segments, rows, linked) is none { return replacement }
+  }
+
+  none
 }
 
 pub data Suggestion is Json { name: Name, replacement: Replacement, edits: Edits }
@@ -172,15 +208,11 @@ pub fn suggest(board: Board, segments: [Segment]) -> List<Suggestion> {
   }
 
   (rows, linked) = (audience.answers(board, segments), links.find_all(board))
-  found = redundancy.suggestions(
-    board,
-    segments,
-    rows,
-    (name, each) => is_allowed(each, board, name, segments, rows, linked),
-  )
   var shown = List<Suggestion>()
-  for name, replacement in found {
-    shown.push(Suggestion { name, replacement, edits: edits_for(board, name, replacement) })
+  for name, _ in board.switches {
+    if first_replacement(board, name, segments, rows, linked) is some(replacement) {
+      shown.push(Suggestion { name, replacement, edits: edits_for(board, name, replacement) })
+    }
   }
 
   shown
@@ -354,35 +386,6 @@ fn rewritten(board: Board, name: Name, retired: Name, replacement: Replacement) 
   edited
 }
 
-pub type Refusal =
-  | kept
-  | not_replaceable
-  | excludes(List<UserId>)
-  | would_cut_off_kept(List<Name>)
-  | would_empty_kept(List<Name>)
-  | edits_differ(Edits)
-
-fn require_retirable(board: Board, name: Name, replacement: Replacement, segments: [Segment]) {
-  claim succeeds == can_retire(replacement, board, name, segments)
-  claim if board.switches.has(name) and board.switches[name].is_kept { fails Refusal.kept }
-
-  retired = board.switches.get(name) else fail Refusal.not_replaceable
-  if retired.is_kept { fail Refusal.kept }
-
-  rows = audience.answers(board, segments)
-  if not redundancy.fits(replacement, board, name, segments, rows) { fail Refusal.not_replaceable }
-  if not retired.exclude.is_empty() and replacement is not :always_off {
-    fail Refusal.excludes(retired.exclude.keys().sorted())
-  }
-
-  if not links.are_kept_by(replacement, board, name, segments, rows, links.find_all(board)) {
-    fail Refusal.would_cut_off_kept(links.kept_behind(board, name))
-  }
-
-  in_the_way = kept_in_the_way(board, name, replacement)
-  if not in_the_way.is_empty() { fail Refusal.would_empty_kept(in_the_way) }
-}
-
 // The request gives just the edits that retiring would make, or gives none and nothing is emptied.
 pub spec fn is_expected(
   expected: Edits?,
@@ -488,7 +491,8 @@ pub fn retire(
     }
   }
 
-  require_retirable(board, name, replacement, segments)
+  (rows, linked) = (audience.answers(board, segments), links.find_all(board))
+  if refusal_of(replacement, board, name, segments, rows, linked) is some(refusal) { fail refusal }
   require_expected(expected, board, name, replacement)
 
   proof fits_every_user(replacement, board, name, segments)
