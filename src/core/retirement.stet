@@ -4,7 +4,7 @@ part proofs/retirement
 import json { Json }
 import ./audience { Answers, covers, has_rows, is_on, is_unnamed, unnamed_users_are_alike }
 import ./board { Board, is_chain, is_circle, needs, prerequisites_come_first }
-import ./links { are_links, is_link, keeps_links }
+import ./links { are_links, is_link, keeps_links, only_follows }
 import ./names { Group, Name, Plan, UserId }
 import ./redundancy { Replacement, is_candidate, replaces, says_on }
 import ./segments { Segment }
@@ -343,30 +343,21 @@ pub spec fn keeps_exclusions(replacement: Replacement, board: Board, name: Name)
   }
 }
 
+// Only a dependent changes, as its edit says, and only `cover_no_plans` touches its setup.
+spec fn is_rewrite(now: Switch, was: Switch, retired: Name, replacement: Replacement) -> Bool {
+  if not was.requires.has(retired) { return identical(now, was) }
+
+  shown = edit_for(was, retired, replacement)
+  follows(now, was, retired, shown)
+    and now.is_kept == was.is_kept
+    and (shown is :cover_no_plans or has_same_setup(now, was))
+}
+
 // Returns a remaining switch as it will be after the retirement.
 fn rewritten(board: Board, name: Name, retired: Name, replacement: Replacement) -> Switch {
   proved require board.switches.has(name) and is_candidate(replacement, board, retired)
-  claim needs(board.switches, name, retired) or identical(result, board.switches[name])
-  claim if needs(board.switches, name, retired) {
-    follows(
-      result,
-      board.switches[name],
-      retired,
-      edit_for(board.switches[name], retired, replacement),
-    )
-  }
-
-  claim if board.switches[name].is_kept
-      and not is_in_the_way(board.switches[name], retired, replacement) {
-    has_same_setup(result, board.switches[name])
-  }
-
+  claim is_rewrite(result, board.switches[name], retired, replacement)
   claim only_needs_earlier(result, board, name, retired)
-  claim every segment: Segment {
-    if says_on(replacement, board, segment) == is_on(board, retired, segment) {
-      is_met(result, board, segment) == is_on(board, name, segment)
-    }
-  }
 
   proof all_prerequisites_come_first(board)
   switch = board.switches[name]
@@ -384,6 +375,40 @@ fn rewritten(board: Board, name: Name, retired: Name, replacement: Replacement) 
   }
 
   edited
+}
+
+spec fn is_without(after: Board, before: Board, retired: Name, replacement: Replacement) -> Bool {
+  every name: Name {
+    after.switches.has(name) == (before.switches.has(name) and name != retired)
+  }
+    and every name, now in after.switches {
+      is_rewrite(now, before.switches[name], retired, replacement)
+    }
+}
+
+fn without(board: Board, name: Name, replacement: Replacement) -> Board {
+  proved require is_candidate(replacement, board, name)
+  claim succeeds and is_without(result, board, name, replacement)
+
+  var remaining = Switches()
+  for other, _ in board.switches {
+    invariant every done: Name {
+      remaining.has(done) == (board.switches.has(done) and done != name and not _rest.has(done))
+    }
+
+    // The old order still holds, which is why the rewritten switches can't form a circle.
+    invariant every done, switch in remaining { only_needs_earlier(switch, board, done, name) }
+    invariant every done, switch in remaining {
+      is_rewrite(switch, board.switches[done], name, replacement)
+    }
+
+    if other != name {
+      remaining[other] = rewritten(board, other, name, replacement)
+    }
+  }
+
+  proof no_circle_is_made(remaining, board, name)
+  Board(remaining)
 }
 
 // The request gives just the edits that retiring would make, or gives none and nothing is emptied.
@@ -495,52 +520,8 @@ pub fn retire(
   if refusal_of(replacement, board, name, segments, rows, linked) is some(refusal) { fail refusal }
   require_expected(expected, board, name, replacement)
 
-  proof fits_every_user(replacement, board, name, segments)
-  var remaining = Switches()
-  for other, _ in board.switches {
-    invariant every done: Name {
-      remaining.has(done) == (board.switches.has(done) and done != name and not _rest.has(done))
-    }
-
-    // The old order still holds, which is why the rewritten switches can't form a circle.
-    invariant every done, switch in remaining { only_needs_earlier(switch, board, done, name) }
-    invariant every done, switch in remaining {
-      needs(board.switches, done, name) or identical(switch, board.switches[done])
-    }
-
-    invariant every done, switch in remaining {
-      if needs(board.switches, done, name) {
-        follows(
-          switch,
-          board.switches[done],
-          name,
-          edit_for(board.switches[done], name, replacement),
-        )
-      }
-    }
-
-    invariant every done, switch in remaining {
-      if board.switches[done].is_kept { has_same_setup(switch, board.switches[done]) }
-    }
-
-    invariant every user: Segment {
-      if is_among(user, segments, board) { agrees(remaining, board, user) }
-    }
-
-    if other != name {
-      remaining[other] = rewritten(board, other, name, replacement)
-    }
-  }
-
-  proof no_circle_is_made(remaining, board, name)
-  after = Board(remaining)
-  prove every other, _ in after.switches {
-    every user: Segment {
-      if is_among(user, segments, board) { is_on(after, other, user) == is_on(board, other, user) }
-    }
-  } by {
-    all_answers_stay(after, board, other)
-  }
-
+  after = without(board, name, replacement)
+  proof features_stay(after, board, name, replacement, segments)
+  proof kill_switches_stay(after, board, name, replacement, segments)
   after
 }
