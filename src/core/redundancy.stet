@@ -54,7 +54,6 @@ pub fn candidates(board: Board, name: Name) -> List<Replacement> {
   var found: List<Replacement> = [:always_on, :always_off]
   required = board.switches[name].requires.keys()
   for at, switch in required {
-    invariant found.has(:always_on) and found.has(:always_off)
     invariant every other: Prerequisite {
       if required[..at].has(other.switch) {
         found.has(:same_as(other)) and found.has(:opposite_of(other))

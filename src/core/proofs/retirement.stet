@@ -203,6 +203,8 @@ proof fn still_fits(
   if not is_link(board, name) {
     fits_every_user(replacement, board, name, segments)
     unlinked_stays(changed, board, setups, name, user)
+
+    // Nor does the replacement change, since it isn't a link either.
     if replacement is :same_as(other) | :opposite_of(other) {
       unlinked_stays(changed, board, setups, other.switch, user)
     }
