@@ -153,8 +153,15 @@ These are proved of the calculations in src/core/, for any switches:
 - A preview's totals, the segments that it finds affected, and each user's gains and losses are
   exactly the difference that adding or replacing a switch makes.
 - A switch is suggested exactly when it isn't kept, and has a replacement that gives everyone the
-  same answer and empties no kept switch. Nothing is suggested without a plan and a group.
-- A suggested switch can be retired, and that changes no remaining feature for anyone.
+  same answer, empties no kept switch, and meets the rules above for links and exclusions. Nothing is
+  suggested without a plan and a group.
+- A suggested switch can be retired with the edits that are shown, and that changes no remaining
+  feature for anyone.
+- If you retire a switch and then change only kept switches' plans, groups or lists, everyone gets
+  the same remaining features as if you hadn't retired it.
+- A retirement that gives `edits` makes exactly those. One that doesn't changes nothing of any
+  remaining switch but its prerequisites.
+- A switch that excludes anyone is only ever retired as `always_off`.
 - The edits that a suggestion shows are the ones that retiring makes, if nothing has changed since.
   Making them by hand, in any order, changes no feature for anyone at any point on the way. That
   each such `PUT` is accepted is only tested.
@@ -182,7 +189,9 @@ These are proved of the routes:
   loaded.
 - Retiring deletes no switch but the one that was named, and only if the replacement gives everyone
   the same answer. It first saves each switch that required it, with edits that change no feature
-  for anyone. That this route saves the very edits that were suggested is only tested.
+  for anyone. If the request gives `edits`, they're exactly those, and if not, nothing is emptied.
+- With the switches as retiring saves them, each kept switch still does all that it did, as above.
+  Retiring deletes a switch that excludes anyone only if the replacement is `always_off`.
 - Retiring never deletes a kept switch. If it saves one, that's still kept, and has the plans, groups
   and named users that were loaded.
 
@@ -193,11 +202,13 @@ These aren't proved of the saved rows, but the database checks them at each comm
 
 The rest is only tested: JSON and how a reply shows a switch, saving and loading, paging, the SQL
 that counts and lists users, taking named users out of their plan and group's total, each refusal's
-code and what it lists, refusing a bad `include` or `exclude`, refusing to drop a plan or a group
-that a switch names, and that a valid request is carried out and not refused.
+code and what it lists, refusing a bad `include`, `exclude` or `edits`, refusing a conditional write,
+refusing to drop a plan or a group that a switch names, and that a valid request is carried out and
+not refused.
 - The whole service is compared with a plain model, on generated changes to switches, their lists and
-  marks, users, plans and groups. The model reads every page, tries wrong replacements, and follows
-  the edits that are shown, both by request and by hand.
+  marks, users, plans and groups. The model reads every page, tries wrong replacements and stale
+  edits, and follows the edits that are shown, both by request and by hand.
+- Every route is sent `If-Match` and `If-None-Match`, by each kind of caller.
 - Two services whose users get the same features for different reasons, such as being named, have
   to give the app, and a stranger, the same replies.
 - Other tests race edits and reads, write circles straight to the tables, interrupt a retirement
