@@ -74,7 +74,7 @@ None.
   within 10 seconds, and the app's lookups are about as fast as with nobody named.
 - An edit or a retirement is about as fast just after many switches are added as it is later.
 - A write of the developer's that has `If-Match` or `If-None-Match`, even an empty one, gets 400
-  `unsupported_condition`, before its body or the thing that it names is looked at.
+  `unsupported_condition`. If several refusals apply, it may get any.
 - `/healthz` doesn't ask the database, so it's 200 even while that's down.
 - If `APP_TOKEN` and `ADMIN_TOKEN` are the same, that token is read-only.
 - If an older database already has a circle, the server stops at the step `check_for_saved_circles`,
