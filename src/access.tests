@@ -3,7 +3,7 @@ import server/access_test { Customer }
 import server/request_search
 import server/scenarios { anonymous, served_routes }
 import server/two_worlds
-import ./scene {
+import ./testing/scene {
   app, developer, place_user, set_switch, switch_json, try_switch, with_shop, with_token,
 }
 

@@ -2,7 +2,7 @@ import json
 import keys
 import server/scenarios
 import ./core/names { UserId }
-import ./scene { app, developer, place_user, set_switch, with_catalog, with_shop }
+import ./testing/scene { app, developer, place_user, set_switch, with_catalog, with_shop }
 
 with scenarios
 with Keys, keys.KeyChecks = scene.fake_keys()

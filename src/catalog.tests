@@ -1,6 +1,6 @@
 import keys
 import server/scenarios { anonymous }
-import ./scene { app, developer, with_server, with_token }
+import ./testing/scene { app, developer, with_server, with_token }
 
 with scenarios
 with Keys, keys.KeyChecks = scene.fake_keys()

@@ -1,7 +1,7 @@
 // The service has no conditional writes, so it mustn't carry one out as if it were a plain one.
 import keys
 import server/scenarios { Reply, anonymous, served_routes }
-import ./scene { app, developer, set_switch, switch_json, with_shop }
+import ./testing/scene { app, developer, set_switch, switch_json, with_shop }
 
 with scenarios
 with Keys, keys.KeyChecks = scene.fake_keys()

@@ -5,7 +5,7 @@ import tasks
 import server/scenarios
 import server/test_db
 import ./main
-import ./scene { app, developer, set_switch, with_shop }
+import ./testing/scene { app, developer, set_switch, with_shop }
 
 with scenarios
 with Keys, keys.KeyChecks = scene.fake_keys()

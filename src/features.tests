@@ -1,6 +1,6 @@
 import keys
 import server/scenarios { anonymous, kill, start }
-import ./scene { app, developer, place_user, set_switch, with_catalog, with_shop }
+import ./testing/scene { app, developer, place_user, set_switch, with_catalog, with_shop }
 
 with scenarios
 with Keys, keys.KeyChecks = scene.fake_keys()

@@ -1,7 +1,9 @@
 // One story of keeping switches while others are cleared out. Each part follows on from the last.
 import keys
 import server/scenarios { Reply }
-import ./scene { app, developer, place_user, set_switch, switch_json, try_switch, with_server }
+import ./testing/scene {
+  app, developer, place_user, set_switch, switch_json, try_switch, with_server,
+}
 
 with scenarios
 with Keys, keys.KeyChecks = scene.fake_keys()

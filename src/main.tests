@@ -2,11 +2,13 @@
 import json
 import sim
 import server/scenarios { Reply, anonymous }
-import ./model {
+import ./testing/model {
   Advice, Cohort, Label, Member, Model, Rule, Steps, Substitute, Tier, every_step, every_substitute,
   label_of,
 }
-import ./scene { app, developer, place_user, switch_json, try_switch, with_server, with_shop }
+import ./testing/scene {
+  app, developer, place_user, switch_json, try_switch, with_server, with_shop,
+}
 
 with scenarios
 with Keys, keys.KeyChecks = scene.fake_keys()

@@ -3,7 +3,9 @@
 import json
 import keys
 import server/scenarios { Reply }
-import ./scene { app, developer, place_user, set_switch, switch_json, try_switch, with_server }
+import ./testing/scene {
+  app, developer, place_user, set_switch, switch_json, try_switch, with_server,
+}
 
 with scenarios
 with Keys, keys.KeyChecks = scene.fake_keys()

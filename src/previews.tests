@@ -1,6 +1,6 @@
 import keys
 import server/scenarios { Reply }
-import ./scene { app, developer, place_user, set_switch, switch_json, with_shop }
+import ./testing/scene { app, developer, place_user, set_switch, switch_json, with_shop }
 
 with scenarios
 with Keys, keys.KeyChecks = scene.fake_keys()

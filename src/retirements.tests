@@ -1,7 +1,9 @@
 import keys
 import tasks
 import server/scenarios { Reply }
-import ./scene { app, developer, place_user, set_switch, switch_json, try_switch, with_shop }
+import ./testing/scene {
+  app, developer, place_user, set_switch, switch_json, try_switch, with_shop,
+}
 
 with scenarios
 with Keys, keys.KeyChecks = scene.fake_keys()

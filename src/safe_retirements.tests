@@ -2,7 +2,7 @@
 import keys
 import tasks
 import server/scenarios { Reply }
-import ./scene { developer, place_user, set_switch, switch_json, try_switch, with_server }
+import ./testing/scene { developer, place_user, set_switch, switch_json, try_switch, with_server }
 
 with scenarios
 with Keys, keys.KeyChecks = scene.fake_keys()

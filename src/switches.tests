@@ -2,7 +2,7 @@ import json
 import keys
 import tasks
 import server/scenarios { Reply }
-import ./scene {
+import ./testing/scene {
   developer, place_user, set_switch, switch_json, try_switch, with_catalog, with_shop,
 }
 

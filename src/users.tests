@@ -1,6 +1,6 @@
 import keys
 import server/scenarios
-import ./scene { app, developer, place_user, with_catalog }
+import ./testing/scene { app, developer, place_user, with_catalog }
 
 with scenarios
 with Keys, keys.KeyChecks = scene.fake_keys()
