@@ -4,7 +4,8 @@ import server/request_search
 import server/scenarios { anonymous, served_routes }
 import server/two_worlds
 import ./testing/scene {
-  app, developer, place_user, set_switch, switch_json, try_switch, with_shop, with_token,
+  always_on, app, developer, place_user, set_switch, switch_json, try_retirement, try_switch,
+  with_shop, with_token,
 }
 
 with scenarios
@@ -58,8 +59,7 @@ fn set_up(name: Str) -> Customer {
   place_user(name, "free", 2)
   set_switch(name)
   set_switch("{name}-extra", requires: json.object().put(name, "on").finish())
-  retired = developer().post("/switches/{name}/retire", `{"replacement":{"kind":"always_on"}}`)
-  expect retired.status() == 200
+  expect try_retirement(name, always_on).status() == 200
   Customer { people: [developer(), app()] }
 }
 

@@ -2,7 +2,9 @@ import json
 import keys
 import server/scenarios
 import ./core/names { UserId }
-import ./testing/scene { app, developer, place_user, set_switch, with_catalog, with_shop }
+import ./testing/scene {
+  app, check_audience, developer, ids_at, place_user, set_switch, with_catalog, with_shop,
+}
 
 with scenarios
 with Keys, keys.KeyChecks = scene.fake_keys()
@@ -37,11 +39,6 @@ test "the developer can page through an audience" {
   })
 }
 
-fn audience_of(name: Str) -> List<Text> {
-  page = developer().get("/switches/{name}/audience")
-  List.filled_by(page.int_at("items.size"), at => page.text_at("items.{at}.id"))
-}
-
 test "a named user is counted and listed apart from the others in their plan and group" {
   with_shop(() => {
     place_user("eve", "free", 1)
@@ -49,13 +46,13 @@ test "a named user is counted and listed apart from the others in their plan and
     set_switch("cart", `["pro","team"]`, "[1,2]", include: `["ann","cy"]`, exclude: `["bo","di"]`)
     set_switch("labs", plans: "[]", include: `["ann","bo"]`)
     expect counts() == [("cart", 3), ("labs", 2), ("old-cart", 3), ("one-click", 2)]
-    expect audience_of("cart") == ["ann", "cy", "fay"]
-    expect audience_of("old-cart") == ["bo", "di", "eve"]
-    expect audience_of("one-click") == ["ann", "fay"]
+    check_audience("cart", ["ann", "cy", "fay"])
+    check_audience("old-cart", ["bo", "di", "eve"])
+    check_audience("one-click", ["ann", "fay"])
 
     place_user("ann", "team", 3)
     expect counts() == [("cart", 3), ("labs", 2), ("old-cart", 3), ("one-click", 1)]
-    expect audience_of("one-click") == ["fay"]
+    check_audience("one-click", ["fay"])
   })
 }
 
@@ -70,7 +67,8 @@ test "a user can be named whatever their id" (drawn: [UserId; 4]) {
     set_switch("search", exclude: json.encode(ids))
     expect json.decode<List<UserId>>(developer().get("/switches/labs").json_at("include")) == ids
     expect counts() == [("labs", ids.size), ("search", 0)]
-    expect audience_of("labs") == ids and audience_of("search").is_empty()
+    expect ids_at("/switches/labs/audience") == ids
+      and ids_at("/switches/search/audience").is_empty()
     for id in ids {
       expect app().get("/users/{id.percent_encode()}/features").json_at("features")
         == `{"labs":true,"search":false}`

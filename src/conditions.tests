@@ -1,14 +1,10 @@
 // The service has no conditional writes, so it mustn't carry one out as if it were a plain one.
 import keys
 import server/scenarios { Reply, anonymous, served_routes }
-import ./testing/scene { app, developer, set_switch, switch_json, with_shop }
+import ./testing/scene { app, developer, everything, set_switch, switch_json, with_shop }
 
 with scenarios
 with Keys, keys.KeyChecks = scene.fake_keys()
-
-fn everything() -> List<Text> {
-  ["/switches", "/users", "/plans", "/groups"].map(path => developer().get(path).body)
-}
 
 fn is_unsupported(reply: Reply) -> Bool {
   reply.status() == 400 and reply.text_at("error") == "unsupported_condition"

@@ -1,11 +1,11 @@
 import keys
 import server/scenarios { anonymous, kill, start }
-import ./testing/scene { app, developer, place_user, set_switch, with_catalog, with_shop }
+import ./testing/scene {
+  app, developer, features_of, place_user, set_switch, with_catalog, with_shop,
+}
 
 with scenarios
 with Keys, keys.KeyChecks = scene.fake_keys()
-
-fn features_of(id: Str) -> Text { app().get("/users/{id}/features").json_at("features") }
 
 test "a feature needs the user's plan, their group, and each prerequisite as required" {
   with_shop(() => {

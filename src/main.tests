@@ -1,13 +1,13 @@
 // These tests cover the whole service. Each module's own routes are tested beside it.
 import json
 import sim
-import server/scenarios { Reply, anonymous }
+import server/scenarios { Reply }
 import ./testing/model {
   Advice, Cohort, Label, Member, Model, Rule, Steps, Substitute, Tier, every_step, every_substitute,
   label_of,
 }
 import ./testing/scene {
-  app, developer, place_user, switch_json, try_switch, with_server, with_shop,
+  app, developer, set_switch, switch_json, try_preview, try_retirement, try_switch, with_server,
 }
 
 with scenarios
@@ -146,7 +146,7 @@ fn check_totals(shown: Reply, before: Model, after: Model) {
 }
 
 fn ask_for_preview(label: Label, rule: Rule, query: Str = "") -> Reply {
-  developer().post("/switches/{label.name}/preview{query}", rule_json(rule))
+  try_preview(label.name, rule_json(rule), query)
 }
 
 // Most generated changes name something unknown, or drop something that's in use. So once one has
@@ -239,10 +239,12 @@ fn all_advice() -> List<Advice> {
   list_at<Advice>(developer().get("/retirements"), "retirements")
 }
 
-data Request is json.Json { replacement: Substitute, edits: Steps? }
-
 fn ask_to_retire(label: Label, replacement: Substitute, edits: Steps? = none) -> Reply {
-  developer().post("/switches/{label.name}/retire", json.encode(Request { replacement, edits }))
+  try_retirement(
+    label.name,
+    json.encode(replacement),
+    edits.map(steps => json.encode(steps)) else "",
+  )
 }
 
 fn empties_any(steps: Steps) -> Bool { steps.any((_, step) => step is :cover_no_plans) }

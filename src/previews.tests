@@ -1,18 +1,16 @@
 import keys
 import server/scenarios { Reply }
-import ./testing/scene { app, developer, place_user, set_switch, switch_json, with_shop }
+import ./testing/scene {
+  app, developer, place_user, set_switch, switch_json, try_preview, with_shop,
+}
 
 with scenarios
 with Keys, keys.KeyChecks = scene.fake_keys()
 
-fn ask(name: Str, body: Str, query: Str = "") -> Reply {
-  developer().post("/switches/{name}/preview{query}", body)
-}
-
 test "a preview follows an edit through the switches that depend on it, and saves nothing" {
   with_shop(() => {
     before = developer().get("/switches").body
-    shown = ask("cart", switch_json(`["free","pro"]`, "[1,2]"))
+    shown = try_preview("cart", switch_json(`["free","pro"]`, "[1,2]"))
     expect shown.json_at("features.0") == `{"name":"cart","gains":1,"losses":1}`
     expect shown.json_at("features.1") == `{"name":"old-cart","gains":1,"losses":1}`
     expect shown.json_at("features.2") == `{"name":"one-click","gains":1,"losses":0}`
@@ -27,7 +25,7 @@ test "a preview follows an edit through the switches that depend on it, and save
 
 test "an edit that reaches no user has an empty preview" {
   with_shop(() => {
-    expect ask("one-click", switch_json(`["pro"]`, "[1]")).body
+    expect try_preview("one-click", switch_json(`["pro"]`, "[1]")).body
       == `{"features":[],"users":{"items":[]}}`
   })
 }
@@ -35,17 +33,17 @@ test "an edit that reaches no user has an empty preview" {
 test "a new switch's preview lists its audience, in pages" {
   with_shop(() => {
     body = switch_json(requires: `{"cart":"on"}`)
-    first = ask("coupons", body, "?limit=1")
+    first = try_preview("coupons", body, "?limit=1")
     expect first.json_at("features") == `[{"name":"coupons","gains":2,"losses":0}]`
     expect first.text_at("users.items.0.id") == "bo"
-    last = ask("coupons", body, "?after={first.text_at("users.next")}")
+    last = try_preview("coupons", body, "?after={first.text_at("users.next")}")
     expect last.int_at("users.items.size") == 1 and last.text_at("users.items.0.id") == "cy"
   })
 }
 
 test "a preview is refused as its edit would be" {
   with_shop(() => {
-    circle = ask("cart", switch_json(requires: `{"old-cart":"off"}`))
+    circle = try_preview("cart", switch_json(requires: `{"old-cart":"off"}`))
     expect circle.status() == 409 and circle.json_at("circle") == `["cart","old-cart","cart"]`
     expect app().post("/switches/cart/preview", switch_json()).status() == 403
   })
@@ -55,7 +53,7 @@ test "a preview follows the users whom an edit starts to name, stops naming and 
   with_shop(() => {
     for id in ["eve", "fay", "gus"] { place_user(id, "free", 1) }
     set_switch("labs", plans: "[]", include: `["ann","eve"]`)
-    shown = ask("labs", switch_json(plans: "[]", include: `["eve","fay"]`))
+    shown = try_preview("labs", switch_json(plans: "[]", include: `["eve","fay"]`))
     expect shown.json_at("features") == `[{"name":"labs","gains":1,"losses":1}]`
     expect shown.int_at("users.items.size") == 2
     expect shown.json_at("users.items.0")
@@ -64,7 +62,7 @@ test "a preview follows the users whom an edit starts to name, stops naming and 
       == `{"id":"fay","plan":"free","group":1,"gains":["labs"],"loses":[]}`
 
     // The rest of their plan and group gain it, and those who already have it aren't listed.
-    wider = ask("labs", switch_json(plans: `["free"]`, exclude: `["fay"]`))
+    wider = try_preview("labs", switch_json(plans: `["free"]`, exclude: `["fay"]`))
     expect wider.json_at("features") == `[{"name":"labs","gains":1,"losses":0}]`
     expect wider.int_at("users.items.size") == 1 and wider.text_at("users.items.0.id") == "gus"
   })

@@ -2,60 +2,40 @@ import keys
 import tasks
 import server/scenarios { Reply }
 import ./testing/scene {
-  app, developer, place_user, set_switch, switch_json, try_switch, with_shop,
+  always_off, always_on, app, developer, features_of, opposite_of, place_user, refusal, same_as,
+  set_switch, suggestion, suggestion_for, switch_json, try_retirement, try_switch, with_shop,
 }
 
 with scenarios
 with Keys, keys.KeyChecks = scene.fake_keys()
 
-const always_on: Str = `{"kind":"always_on"}`
-
-fn send_retirement(name: Str, replacement: Str) -> Reply {
-  developer().post("/switches/{name}/retire", "\{\"replacement\":{replacement}}")
-}
-
 const cart_edits: Str =
   `{"old-cart":{"kind":"cover_no_plans"},"one-click":{"kind":"drop_prerequisite"}}`
 
 // Retires the shop's cart once it's on for everyone, which empties old-cart.
-fn retire_cart() -> Reply {
-  developer().post("/switches/cart/retire", "\{\"replacement\":{always_on},\"edits\":{cart_edits}}")
-}
-
-fn suggestion_for(name: Str) -> Text? {
-  listed = developer().get("/retirements")
-  for at in 0..listed.int_at("retirements.size") {
-    if listed.text_at("retirements.{at}.name") == name { return listed.json_at("retirements.{at}") }
-  }
-
-  none
-}
+fn retire_cart() -> Reply { try_retirement("cart", always_on, cart_edits) }
 
 test "a finished rollout is suggested with its edits, and retiring it makes them" {
   with_shop(() => {
     set_switch("cart", `["free","pro","team"]`, "[1,2,3]")
-    expect suggestion_for("cart")
-      == "\{\"name\":\"cart\",\"replacement\":{always_on},\"edits\":{cart_edits}}"
+    expect suggestion_for("cart") == suggestion("cart", always_on, cart_edits)
 
     retired = retire_cart()
     expect retired.json_at("edited.0")
       == `{"name":"old-cart","plans":[],"groups":"all","requires":{}}`
     expect retired.json_at("edited.1")
       == `{"name":"one-click","plans":"all","groups":[1],"requires":{}}`
-    expect app().get("/users/bo/features").json_at("features")
-      == `{"old-cart":false,"one-click":true}`
-    expect send_retirement("cart", always_on).status() == 404
+    expect features_of("bo") == `{"old-cart":false,"one-click":true}`
+    expect try_retirement("cart", always_on).status() == 404
   })
 }
 
 test "a switch that mirrors its prerequisite hands that on to its dependents" {
   with_shop(() => {
     set_switch("banner", groups: "[1]", requires: `{"old-cart":"on"}`)
-    opposite = `{"kind":"opposite_of","switch":"cart"}`
     edits = `{"banner":{"kind":"require_instead","switch":"cart","state":"off"}}`
-    expect suggestion_for("old-cart")
-      == "\{\"name\":\"old-cart\",\"replacement\":{opposite},\"edits\":{edits}}"
-    expect send_retirement("old-cart", opposite).status() == 200
+    expect suggestion_for("old-cart") == suggestion("old-cart", opposite_of("cart"), edits)
+    expect try_retirement("old-cart", opposite_of("cart")).status() == 200
     expect developer().get("/switches/banner").json_at("requires") == `{"cart":"off"}`
   })
 }
@@ -66,26 +46,25 @@ test "a switch that all of today's users have isn't suggested if a new user coul
     set_switch("cart", groups: "[1,2]")
     expect developer().get("/switches/cart").int_at("audience") == 4
     expect suggestion_for("cart") is none
-    expect send_retirement("cart", always_on).text_at("error") == "not_replaceable"
+    _ = refusal(409, "not_replaceable", () => try_retirement("cart", always_on))
   })
 }
 
 test "a replacement has to be right for each named user, where they are at that moment" {
   with_shop(() => {
-    always_off = `{"kind":"always_off"}`
     set_switch("labs", "[]", "[]", `{"cart":"on"}`, include: `["ann"]`)
     set_switch("banner", plans: `["free"]`, requires: `{"cart":"on"}`)
     for name in ["labs", "banner"] { expect suggestion_for(name) is not none }
 
     place_user("ann", "pro", 1)
     expect suggestion_for("labs") is none
-    expect send_retirement("labs", always_off).text_at("error") == "not_replaceable"
+    _ = refusal(409, "not_replaceable", () => try_retirement("labs", always_off))
 
     // Banner names nobody, but follows a switch that does.
     place_user("eve", "free", 1)
     set_switch("cart", plans: `["pro"]`, include: `["eve"]`)
     expect suggestion_for("banner") is none
-    expect send_retirement("banner", always_off).text_at("error") == "not_replaceable"
+    _ = refusal(409, "not_replaceable", () => try_retirement("banner", always_off))
   })
 }
 
@@ -99,32 +78,25 @@ test "only a switch that's left with no plans loses its included users" {
       == `{"name":"old-cart","plans":[],"groups":[],"requires":{},"exclude":["bo"]}`
     expect retired.json_at("edited.1")
       == `{"name":"one-click","plans":[],"groups":[],"requires":{},"include":["ann"],"exclude":["bo"]}`
-    expect app().get("/users/ann/features").json_at("features")
-      == `{"old-cart":false,"one-click":true}`
+    expect features_of("ann") == `{"old-cart":false,"one-click":true}`
   })
 }
 
 test "a suggestion that has gone stale is refused" {
   with_shop(() => {
     set_switch("cart", plans: "[]")
-    before = developer().get("/switches").body
-    expect send_retirement("cart", always_on).status() == 409
-    expect send_retirement("cart", `{"kind":"same_as","switch":"one-click"}`).status() == 409
-    expect developer().get("/switches").body == before
+    _ = refusal(409, "not_replaceable", () => try_retirement("cart", always_on))
+    _ = refusal(409, "not_replaceable", () => try_retirement("cart", same_as("one-click")))
   })
 }
 
 test "a kept switch isn't suggested, and is refused whatever the replacement" {
   with_shop(() => {
     set_switch("cart", keep: "true")
-    before = developer().get("/switches").body
     expect suggestion_for("cart") is none
-    for replacement in [always_on, `{"kind":"always_off"}`, `{"kind":"same_as","switch":"gone"}`] {
-      refused = send_retirement("cart", replacement)
-      expect refused.status() == 409 and refused.text_at("error") == "switch_kept"
+    for replacement in [always_on, always_off, same_as("gone")] {
+      _ = refusal(409, "switch_kept", () => try_retirement("cart", replacement))
     }
-
-    expect developer().get("/switches").body == before
   })
 }
 
@@ -134,14 +106,11 @@ test "a retirement that would empty kept switches isn't suggested, and its refus
     set_switch("testers", "[]", requires: `{"cart":"off"}`, include: `["ann"]`, keep: "true")
     set_switch("notice", `["pro"]`, requires: `{"cart":"off"}`, keep: "true")
     set_switch("one-click", requires: `{"cart":"on"}`, keep: "true")
-    before = developer().get("/switches").body
     expect suggestion_for("cart") is none
 
-    refused = send_retirement("cart", always_on)
-    expect refused.status() == 409 and refused.text_at("error") == "switch_kept"
+    refused = refusal(409, "switch_kept", () => try_retirement("cart", always_on))
     expect refused.json_at("switches") == `["notice","testers"]`
-    expect send_retirement("cart", `{"kind":"always_off"}`).text_at("error") == "not_replaceable"
-    expect developer().get("/switches").body == before
+    _ = refusal(409, "not_replaceable", () => try_retirement("cart", always_off))
   })
 }
 
@@ -150,7 +119,7 @@ test "a kept switch is in the way even with no plans or included users to lose" 
     set_switch("cart")
     set_switch("old-cart", "[]", "[1]", `{"cart":"off"}`, exclude: `["bo"]`, keep: "true")
     expect suggestion_for("cart") is none
-    expect send_retirement("cart", always_on).json_at("switches") == `["old-cart"]`
+    expect try_retirement("cart", always_on).json_at("switches") == `["old-cart"]`
   })
 }
 
@@ -159,10 +128,10 @@ test "if a constant would empty a kept switch, a prerequisite that spares it is 
     set_switch("payments", keep: "true")
     set_switch("cart", requires: `{"payments":"on"}`)
     set_switch("old-cart", requires: `{"cart":"off"}`, keep: "true")
-    same_as = `{"kind":"same_as","switch":"payments"}`
-    expect developer().get("/retirements").json_at("retirements.0.replacement") == same_as
-    expect send_retirement("cart", always_on).text_at("error") == "switch_kept"
-    expect send_retirement("cart", same_as).json_at("edited.0")
+    expect developer().get("/retirements").json_at("retirements.0.replacement")
+      == same_as("payments")
+    _ = refusal(409, "switch_kept", () => try_retirement("cart", always_on))
+    expect try_retirement("cart", same_as("payments")).json_at("edited.0")
       == `{"name":"old-cart","plans":"all","groups":"all","requires":{"payments":"off"},"keep":true}`
   })
 }
@@ -207,7 +176,7 @@ test "a switch that comes to require one as it's retired is either edited or ref
         return try_switch("legacy", switch_json(requires: `{"cart":"on"}`)).status()
       }
 
-      send_retirement("cart", always_on).status()
+      try_retirement("cart", always_on).status()
     })
 
     told = app().get("/users/ann/features/legacy")

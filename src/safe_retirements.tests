@@ -2,49 +2,13 @@
 import keys
 import tasks
 import server/scenarios { Reply }
-import ./testing/scene { developer, place_user, set_switch, switch_json, try_switch, with_server }
+import ./testing/scene {
+  always_off, always_on, developer, opposite_of, pro, refusal, same_as, set_switch, suggested,
+  suggestion, switch_json, try_preview, try_retirement, try_switch, with_three_users,
+}
 
 with scenarios
 with Keys, keys.KeyChecks = scene.fake_keys()
-
-const pro: Str = `["pro"]`
-const always_on: Str = `{"kind":"always_on"}`
-const always_off: Str = `{"kind":"always_off"}`
-
-fn same_as(name: Str) -> Text { "\{\"kind\":\"same_as\",\"switch\":\"{name}\"}" }
-
-fn with_three_users(scene: fn()) {
-  with_server(() => {
-    expect developer().put("/plans", `{"plans":["free","pro"]}`).status() == 200
-    expect developer().put("/groups", `{"groups":[1,2]}`).status() == 200
-    place_user("ann", "free", 1)
-    place_user("bo", "pro", 1)
-    place_user("cy", "pro", 2)
-    scene()
-  })
-}
-
-fn suggested() -> Text { developer().get("/retirements").json_at("retirements") }
-
-fn suggestion(name: Str, replacement: Str, edits: Str) -> Text {
-  "\{\"name\":\"{name}\",\"replacement\":{replacement},\"edits\":{edits}}"
-}
-
-// The edits are left out unless they're given.
-fn retire(name: Str, replacement: Str, edits: Str = "") -> Reply {
-  var members = "\"replacement\":{replacement}"
-  if not edits.is_empty() { members.add(",\"edits\":{edits}") }
-  developer().post("/switches/{name}/retire", "\{{members}}")
-}
-
-// Returns the refusal, which has to be a 409 with that code, and has to change nothing.
-fn refusal(code: Str, name: Str, replacement: Str, edits: Str = "") -> Reply {
-  before = developer().get("/switches").body
-  reply = retire(name, replacement, edits)
-  expect reply.status() == 409 and reply.text_at("error") == code
-  expect developer().get("/switches").body == before
-  reply
-}
 
 test "a kill switch still reaches the dependents of a switch that's retired" {
   with_three_users(() => {
@@ -53,10 +17,12 @@ test "a kill switch still reaches the dependents of a switch that's retired" {
     set_switch("one-click", pro, requires: `{"checkout":"on"}`)
     edits = `{"one-click":{"kind":"require_instead","switch":"payments","state":"on"}}`
     expect suggested() == "[{suggestion("checkout", same_as("payments"), edits)}]"
-    expect refusal("switch_kept", "checkout", always_on).json_at("switches") == `["payments"]`
+    expect refusal(409, "switch_kept", () => try_retirement("checkout", always_on))
+        .json_at("switches")
+      == `["payments"]`
 
-    expect retire("checkout", same_as("payments")).status() == 200
-    shown = developer().post("/switches/payments/preview", switch_json("[]", keep: "true"))
+    expect try_retirement("checkout", same_as("payments")).status() == 200
+    shown = try_preview("payments", switch_json("[]", keep: "true"))
     expect shown.json_at("features")
       == `[{"name":"one-click","gains":0,"losses":2},{"name":"payments","gains":0,"losses":3}]`
   })
@@ -72,22 +38,22 @@ test "a switch that waits on a kept one is only retired if it covers nobody or j
     dead = suggestion("dead", always_off, `{"both":{"kind":"drop_prerequisite"}}`)
     normal = suggestion(
       "normal",
-      `{"kind":"opposite_of","switch":"outage"}`,
+      opposite_of("outage"),
       `{"both":{"kind":"require_instead","switch":"outage","state":"off"}}`,
     )
     expect suggested() == "[{dead},{normal}]"
 
     for refused in [
-      refusal("switch_kept", "banner", always_off),
-      refusal("switch_kept", "banner", same_as("outage")),
-      refusal("switch_kept", "both", always_on),
-      refusal("switch_kept", "both", same_as("normal")),
+      refusal(409, "switch_kept", () => try_retirement("banner", always_off)),
+      refusal(409, "switch_kept", () => try_retirement("banner", same_as("outage"))),
+      refusal(409, "switch_kept", () => try_retirement("both", always_on)),
+      refusal(409, "switch_kept", () => try_retirement("both", same_as("normal"))),
     ] {
       expect refused.json_at("switches") == `["outage"]`
     }
 
-    expect retire("dead", always_off).status() == 200
-    expect suggested() == "[{suggestion("both", same_as("normal"), `{}`)},{normal}]"
+    expect try_retirement("dead", always_off).status() == 200
+    expect suggested() == "[{suggestion("both", same_as("normal"))},{normal}]"
   })
 }
 
@@ -97,7 +63,9 @@ test "a kept switch that's already empty doesn't lose the prerequisite that hold
     set_switch("spare", "[]", requires: `{"old":"on"}`, keep: "true")
     expect suggested() == "[]"
     for edits in ["", `{"spare":{"kind":"cover_no_plans"}}`] {
-      expect refusal("switch_kept", "old", always_off, edits).json_at("switches") == `["spare"]`
+      expect refusal(409, "switch_kept", () => try_retirement("old", always_off, edits))
+          .json_at("switches")
+        == `["spare"]`
     }
   })
 }
@@ -108,7 +76,9 @@ test "a switch that excludes someone is only retired once it's off for everyone"
     set_switch("export", requires: `{"beta":"on"}`, exclude: `["ann"]`)
     set_switch("bulk", groups: "[1]", requires: `{"export":"on"}`)
     expect suggested() == "[]"
-    expect refusal("switch_excludes", "export", same_as("beta")).json_at("users") == `["ann"]`
+    expect refusal(409, "switch_excludes", () => try_retirement("export", same_as("beta")))
+        .json_at("users")
+      == `["ann"]`
 
     set_switch("export", "[]", requires: `{"beta":"on"}`, exclude: `["ann"]`)
     expect developer().get("/retirements").json_at("retirements.1")
@@ -119,16 +89,18 @@ test "a switch that excludes someone is only retired once it's off for everyone"
 test "a switch that was added since the suggestion isn't emptied until the request shows that" {
   with_three_users(() => {
     set_switch("a", "[]")
-    expect suggested() == "[{suggestion("a", always_off, `{}`)}]"
+    expect suggested() == "[{suggestion("a", always_off)}]"
     set_switch("b", pro, requires: `{"a":"on"}`, include: `["ann"]`)
 
     present = `{"b":{"kind":"cover_no_plans"}}`
     for edits in ["", `{}`] {
-      expect refusal("edits_differ", "a", always_off, edits).json_at("edits") == present
+      expect refusal(409, "edits_differ", () => try_retirement("a", always_off, edits))
+          .json_at("edits")
+        == present
     }
 
-    expect retire("a", always_off, "null").status() == 400
-    expect retire("a", always_off, present).status() == 200
+    expect try_retirement("a", always_off, "null").status() == 400
+    expect try_retirement("a", always_off, present).status() == 200
     expect developer().get("/switches/b").body
       == `{"name":"b","plans":[],"groups":"all","requires":{},"audience":0}`
   })
@@ -152,7 +124,7 @@ test "edits that are malformed get 400, and change nothing" {
       `{"b c":{"kind":"drop_prerequisite"}}`,
       `{"b":{"kind":"cover_no_plans"},"b":{"kind":"drop_prerequisite"}}`,
     ] {
-      expect retire("a", always_on, edits).status() == 400
+      expect try_retirement("a", always_on, edits).status() == 400
     }
 
     expect developer().get("/switches/b").json_at("requires") == `{"a":"on"}`
@@ -170,7 +142,7 @@ test "a switch that's added during a retirement is never emptied" {
       set_switch("a", "[]")
       statuses = tasks.map_index(2, at => {
         _ = tasks.sleep(if at == 0 { 150ms } else { 40ms * step })
-        if at == 0 { return retire("a", always_off, edits).status() }
+        if at == 0 { return try_retirement("a", always_off, edits).status() }
         try_switch("b", switch_json(pro, requires: `{"a":"on"}`)).status()
       })
 

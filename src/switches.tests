@@ -3,7 +3,8 @@ import keys
 import tasks
 import server/scenarios { Reply }
 import ./testing/scene {
-  developer, place_user, set_switch, switch_json, try_switch, with_catalog, with_shop,
+  developer, place_user, refusal, set_switch, switch_json, try_preview, try_switch, with_catalog,
+  with_shop,
 }
 
 with scenarios
@@ -121,28 +122,28 @@ test "a switch's lists are replaced whole, and shown sorted, without repeats or 
   })
 }
 
-// Returns the refusal, which has to be the same for a preview, and to change nothing.
-fn refusal_of(body: Str) -> Reply {
-  before = developer().get("/switches").body
-  (shown, refused) = (developer().post("/switches/cart/preview", body), try_switch("cart", body))
-  expect shown.status() == refused.status() and shown.body == refused.body
-  expect developer().get("/switches").body == before
-  refused
+// Returns the reply to a PUT of the shop's cart, which a preview has to get too.
+fn preview_and_put(body: Str) -> Reply {
+  (shown, reply) = (try_preview("cart", body), try_switch("cart", body))
+  expect shown.status() == reply.status() and shown.body == reply.body
+  reply
 }
 
 test "a switch can only name users who exist, each in one list" {
   with_shop(() => {
-    unknown = refusal_of(switch_json(include: `["zed","ann","yan"]`, exclude: `["xi","bo"]`))
-    expect unknown.status() == 422 and unknown.text_at("error") == "unknown_user"
-    expect unknown.json_at("users") == `["xi","yan","zed"]`
-
-    both = refusal_of(switch_json(include: `["di","bo","ann"]`, exclude: `["cy","di","ann"]`))
-    expect both.status() == 422 and both.text_at("error") == "included_and_excluded"
-    expect both.json_at("users") == `["ann","di"]`
+    for (include, exclude, code, at_fault) in [
+      (`["zed","ann","yan"]`, "", "unknown_user", `["yan","zed"]`),
+      (`["zed","ann","yan"]`, `["xi","bo"]`, "unknown_user", `["xi","yan","zed"]`),
+      (`["ann"]`, `["ann"]`, "included_and_excluded", `["ann"]`),
+      (`["di","bo","ann"]`, `["cy","di","ann"]`, "included_and_excluded", `["ann","di"]`),
+    ] {
+      body = switch_json(include: include, exclude: exclude)
+      expect refusal(422, code, () => preview_and_put(body)).json_at("users") == at_fault
+    }
 
     for malformed in [`[""]`, `["a/b"]`, `[".."]`, `["\ufffd"]`, "[1]", `"all"`, "null"] {
-      expect refusal_of(switch_json(include: malformed)).status() == 400
-      expect refusal_of(switch_json(exclude: malformed)).status() == 400
+      _ = refusal(400, "bad_request", () => preview_and_put(switch_json(include: malformed)))
+      _ = refusal(400, "bad_request", () => preview_and_put(switch_json(exclude: malformed)))
     }
   })
 }
@@ -153,8 +154,8 @@ test "a switch can name 50 users in its two lists together" {
     for id in ids { place_user(id, "free", 1) }
     exclude = json.encode(ids[26..] + ids[26..])
     set_switch("cart", include: json.encode(ids[..25] + ids[..25]), exclude: exclude)
-    refused = refusal_of(switch_json(include: json.encode(copy ids[..26]), exclude: exclude))
-    expect refused.status() == 422 and refused.text_at("error") == "too_many_users"
+    body = switch_json(include: json.encode(copy ids[..26]), exclude: exclude)
+    _ = refusal(422, "too_many_users", () => preview_and_put(body))
   })
 }
 
@@ -199,7 +200,7 @@ test "50 of the longest ids fit in an edit, even if the client escapes every cha
     ids = List.filled_by(50, at => "{at}".pad_start(255, '<'))
     for id in ids { place_user(id.percent_encode(), "free", 1) }
     body = switch_json(include: json.encode(ids).replace("<", `\u003c`))
-    expect developer().post("/switches/labs/preview", body).status() == 200
+    expect try_preview("labs", body).status() == 200
     expect try_switch("labs", body).int_at("include.size") == 50
   })
 }
@@ -220,14 +221,9 @@ test "a switch is shown as kept until a PUT says false, or leaves that out" {
 test "keep has to be true or false" {
   with_shop(() => {
     set_switch("cart", keep: "true")
-    before = developer().get("/switches").body
     for keep in ["null", "1", "0", `"yes"`, `"true"`, `""`, "[]", `{}`] {
-      body = switch_json(keep: keep)
-      expect try_switch("cart", body).status() == 400
-      expect developer().post("/switches/cart/preview", body).status() == 400
+      _ = refusal(400, "bad_request", () => preview_and_put(switch_json(keep: keep)))
     }
-
-    expect developer().get("/switches").body == before
   })
 }
 
