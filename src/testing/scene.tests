@@ -176,3 +176,9 @@ pub fn with_shop(scene: fn()) {
     scene()
   })
 }
+
+pub const cart_edits: Str =
+  `{"old-cart":{"kind":"cover_no_plans"},"one-click":{"kind":"drop_prerequisite"}}`
+
+// Retires the shop's cart once it's on for everyone, which empties old-cart.
+pub fn retire_cart() -> Reply { try_retirement("cart", always_on, cart_edits) }
