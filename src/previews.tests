@@ -1,7 +1,8 @@
 import keys
 import server/scenarios { Reply }
 import ./testing/scene {
-  app, developer, place_user, set_switch, switch_json, try_preview, with_shop,
+  app, check_audience, developer, place_user, pro, set_switch, switch_json, try_preview, try_switch,
+  with_five_users, with_shop,
 }
 
 with scenarios
@@ -65,5 +66,34 @@ test "a preview follows the users whom an edit starts to name, stops naming and 
     wider = try_preview("labs", switch_json(plans: `["free"]`, exclude: `["fay"]`))
     expect wider.json_at("features") == `[{"name":"labs","gains":1,"losses":0}]`
     expect wider.int_at("users.items.size") == 1 and wider.text_at("users.items.0.id") == "gus"
+  })
+}
+
+test "including one user and excluding another changes the audiences as its preview showed" {
+  with_five_users(() => {
+    body = switch_json(pro, include: `["ann"]`, exclude: `["bo"]`)
+    shown = try_preview("cart", body)
+    expect shown.int_at("features.size") == 3 and shown.int_at("users.items.size") == 2
+    for at, name in ["cart", "old-cart", "one-click"] {
+      expect shown.json_at("features.{at}") == "\{\"name\":\"{name}\",\"gains\":1,\"losses\":1}"
+    }
+
+    expect shown.json_at("users.items.0")
+      == `{"id":"ann","plan":"free","group":1,"gains":["cart","one-click"],"loses":["old-cart"]}`
+    expect shown.json_at("users.items.1")
+      == `{"id":"bo","plan":"pro","group":1,"gains":["old-cart"],"loses":["cart","one-click"]}`
+
+    expect try_switch("cart", body).status() == 200
+    check_audience("cart", ["ann", "cy", "ed"])
+    check_audience("one-click", ["ann", "ed"])
+    check_audience("old-cart", ["bo", "di"])
+  })
+}
+
+test "marking a switch as kept has an empty preview" {
+  with_shop(() => {
+    set_switch("cart")
+    expect try_preview("cart", switch_json(keep: "true")).body
+      == `{"features":[],"users":{"items":[]}}`
   })
 }

@@ -209,8 +209,10 @@ test "a switch is shown as kept until a PUT says false, or leaves that out" {
   with_shop(() => {
     expect try_switch("cart", switch_json(keep: "true")).body
       == `{"name":"cart","plans":"all","groups":"all","requires":{},"keep":true}`
-    expect developer().get("/switches/cart").json_at("keep") == "true"
-    expect developer().get("/switches").json_at("switches.0.keep") == "true"
+    shown = `{"name":"cart","plans":"all","groups":"all","requires":{},"keep":true,"audience":4}`
+    expect developer().get("/switches/cart").body == shown
+    expect developer().get("/switches").json_at("switches.0") == shown
+    expect not developer().get("/switches/one-click").body.contains("keep")
 
     expect try_switch("cart", switch_json(keep: each("false", ""))).body
       == `{"name":"cart","plans":"all","groups":"all","requires":{}}`
@@ -236,5 +238,13 @@ test "a kept switch can be edited and deleted, and loses a user who is deleted" 
     expect developer().get("/switches/notice").body
       == `{"name":"notice","plans":[],"groups":"all","requires":{},"include":["bo"],"keep":true,"audience":1}`
     expect developer().delete("/switches/notice").status() == 204
+  })
+}
+
+test "a kept switch can't be deleted while another requires it" {
+  with_shop(() => {
+    set_switch("cart", keep: "true")
+    refused = refusal(409, "switch_in_use", () => developer().delete("/switches/cart"))
+    expect refused.json_at("switches") == `["old-cart","one-click"]`
   })
 }

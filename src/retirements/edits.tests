@@ -2,8 +2,9 @@
 import keys
 import server/scenarios
 import ../testing/scene {
-  always_off, always_on, developer, features_of, pro, refusal, retire_cart, set_switch, suggested,
-  suggestion, try_retirement, with_shop, with_three_users,
+  always_off, always_on, check_audience, developer, features_of, pro, refusal, retire_cart,
+  set_switch, suggested, suggestion, suggestion_for, try_retirement, with_five_users, with_shop,
+  with_three_users,
 }
 
 with scenarios
@@ -20,6 +21,27 @@ test "only a switch that's left with no plans loses its included users" {
     expect retired.json_at("edited.1")
       == `{"name":"one-click","plans":[],"groups":[],"requires":{},"include":["ann"],"exclude":["bo"]}`
     expect features_of("ann") == `{"old-cart":false,"one-click":true}`
+  })
+}
+
+test "a switch that's emptied stays off, even for a user whom it included" {
+  with_five_users(() => {
+    set_switch("search")
+    set_switch(
+      "old-search",
+      pro,
+      requires: `{"search":"off"}`,
+      include: `["ann"]`,
+      exclude: `["bo"]`,
+    )
+    check_audience("old-search", [])
+    edits = `{"old-search":{"kind":"cover_no_plans"}}`
+    expect suggestion_for("search") == suggestion("search", always_on, edits)
+
+    expect try_retirement("search", always_on, edits).status() == 200
+    expect developer().get("/switches/old-search").body
+      == `{"name":"old-search","plans":[],"groups":"all","requires":{},"exclude":["bo"],"audience":0}`
+    check_audience("old-search", [])
   })
 }
 

@@ -2,8 +2,8 @@
 import keys
 import server/scenarios
 import ../testing/scene {
-  always_off, developer, pro, refusal, same_as, set_switch, suggested, suggestion, try_retirement,
-  with_three_users,
+  always_off, always_on, check_audience, developer, place_user, pro, refusal, same_as, set_switch,
+  suggested, suggestion, suggestion_for, try_retirement, with_five_users, with_three_users,
 }
 
 with scenarios
@@ -22,5 +22,24 @@ test "a switch that excludes someone is only retired once it's off for everyone"
     set_switch("export", "[]", requires: `{"beta":"on"}`, exclude: `["ann"]`)
     expect developer().get("/retirements").json_at("retirements.1")
       == suggestion("export", always_off, `{"bulk":{"kind":"cover_no_plans"}}`)
+  })
+}
+
+test "an exclusion holds a switch back when its user is moved, and not once they're deleted" {
+  with_five_users(() => {
+    set_switch("search", exclude: `["cy"]`)
+    check_audience("search", ["ann", "bo", "di", "ed"])
+    expect suggestion_for("search") is none
+
+    place_user("cy", "free", 1)
+    check_audience("search", ["ann", "bo", "di", "ed"])
+    expect suggestion_for("search") is none
+
+    expect developer().delete("/users/cy").status() == 204
+    expect not developer().get("/switches/search").contains("exclude")
+    expect suggestion_for("search") == suggestion("search", always_on)
+
+    place_user("cy", "pro", 2)
+    check_audience("search", ["ann", "bo", "cy", "di", "ed"])
   })
 }

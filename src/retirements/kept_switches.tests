@@ -2,12 +2,48 @@
 import keys
 import server/scenarios
 import ../testing/scene {
-  always_off, always_on, developer, opposite_of, pro, refusal, same_as, set_switch, suggested,
-  suggestion, suggestion_for, switch_json, try_preview, try_retirement, with_shop, with_three_users,
+  always_off, always_on, app, check_audience, developer, opposite_of, pro, refusal, same_as,
+  set_switch, suggested, suggestion, suggestion_for, switch_json, try_preview, try_retirement,
+  with_shop, with_three_users,
 }
 
 with scenarios
 with Keys, keys.KeyChecks = scene.fake_keys()
+
+// Runs `scene` with two kept switches, one on and one off, and a cart that requires the first.
+fn with_kill_switches(scene: fn()) {
+  with_three_users(() => {
+    set_switch("payments", keep: "true")
+    set_switch("outage", "[]", keep: "true")
+    set_switch("cart", pro, requires: `{"payments":"on"}`)
+    scene()
+  })
+}
+
+test "a switch that decides nothing is only suggested or retired while it isn't marked as kept" {
+  with_kill_switches(() => {
+    expect suggested() == "[]"
+    for name in ["outage", "payments"] {
+      _ = refusal(409, "switch_kept", () => try_retirement(name, always_off))
+    }
+
+    expect app().get("/users/ann/features").body
+      == `{"features":{"cart":false,"outage":false,"payments":true}}`
+
+    outage = suggestion("outage", always_off)
+    set_switch("outage", "[]", keep: "false")
+    expect suggested() == "[{outage}]"
+
+    payments = suggestion("payments", always_on, `{"cart":{"kind":"drop_prerequisite"}}`)
+    set_switch("payments")
+    expect suggested() == "[{outage},{payments}]"
+    set_switch("payments", keep: "true")
+    expect suggested() == "[{outage}]"
+
+    set_switch("payments")
+    expect try_retirement("payments", always_on).status() == 200
+  })
+}
 
 test "a kept switch isn't suggested, and is refused whatever the replacement" {
   with_shop(() => {
@@ -16,6 +52,33 @@ test "a kept switch isn't suggested, and is refused whatever the replacement" {
     for replacement in [always_on, always_off, same_as("gone")] {
       _ = refusal(409, "switch_kept", () => try_retirement("cart", replacement))
     }
+  })
+}
+
+test "a kept switch can lose a prerequisite that's retired, and nothing else" {
+  with_kill_switches(() => {
+    set_switch("new-api")
+    set_switch("export", pro, "[1]", `{"new-api":"on"}`, include: `["ann"]`, keep: "true")
+    edits = `{"export":{"kind":"drop_prerequisite"}}`
+    expect suggested() == "[{suggestion("new-api", always_on, edits)}]"
+
+    expect try_retirement("new-api", always_on).json_at("edited")
+      == `[{"name":"export","plans":["pro"],"groups":[1],"requires":{},"include":["ann"],"keep":true}]`
+    check_audience("export", ["ann", "bo"])
+  })
+}
+
+test "a kept switch can come to require another in place of one that's retired" {
+  with_kill_switches(() => {
+    set_switch("new-cart", requires: `{"cart":"on"}`)
+    set_switch("help", groups: "[1]", requires: `{"new-cart":"off"}`, keep: "true")
+    edits = `{"help":{"kind":"require_instead","switch":"cart","state":"off"}}`
+    expect suggested() == "[{suggestion("new-cart", same_as("cart"), edits)}]"
+
+    expect try_retirement("new-cart", same_as("cart")).status() == 200
+    help = developer().get("/switches/help")
+    expect help.json_at("requires") == `{"cart":"off"}` and help.json_at("keep") == "true"
+    check_audience("help", ["ann"])
   })
 }
 

@@ -2,8 +2,9 @@
 import keys
 import server/scenarios
 import ../testing/scene {
-  always_off, always_on, cart_edits, developer, features_of, opposite_of, place_user, refusal,
-  retire_cart, same_as, set_switch, suggestion, suggestion_for, try_retirement, with_shop,
+  always_off, always_on, cart_edits, check_audience, developer, features_of, opposite_of,
+  place_user, pro, refusal, retire_cart, same_as, set_switch, suggested, suggestion, suggestion_for,
+  switch_json, try_retirement, try_switch, with_five_users, with_shop,
 }
 
 with scenarios
@@ -67,5 +68,22 @@ test "a suggestion that has gone stale is refused" {
     set_switch("cart", plans: "[]")
     _ = refusal(409, "not_replaceable", () => try_retirement("cart", always_on))
     _ = refusal(409, "not_replaceable", () => try_retirement("cart", same_as("one-click")))
+  })
+}
+
+test "a switch for included users isn't suggested until none of them has its prerequisite" {
+  with_five_users(() => {
+    set_switch("cart", pro, include: `["ann"]`, exclude: `["bo"]`)
+    saved = try_switch("labs", switch_json("[]", "[]", `{"cart":"on"}`, `["di","ann","di"]`))
+    expect saved.json_at("include") == `["ann","di"]` and not saved.contains("exclude")
+    check_audience("labs", ["ann"])
+    expect suggested() == "[{suggestion("old-cart", opposite_of("cart"))}]"
+    _ = refusal(409, "not_replaceable", () => try_retirement("labs", always_off))
+
+    set_switch("cart", pro)
+    check_audience("cart", ["bo", "cy", "ed"])
+    expect developer().get("/switches/labs").json_at("include") == `["ann","di"]`
+    check_audience("labs", [])
+    expect suggestion_for("labs") == suggestion("labs", always_off)
   })
 }

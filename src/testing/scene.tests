@@ -155,6 +155,19 @@ pub fn with_three_users(scene: fn()) {
   })
 }
 
+// Runs `scene` with a cart for pro users, and two switches that follow it. Di is in Ann's plan and
+// group, and Ed in Bo's, so that naming one of a pair can be seen to leave the other alone.
+pub fn with_five_users(scene: fn()) {
+  with_three_users(() => {
+    place_user("di", "free", 1)
+    place_user("ed", "pro", 1)
+    set_switch("cart", pro)
+    set_switch("one-click", groups: "[1]", requires: `{"cart":"on"}`)
+    set_switch("old-cart", requires: `{"cart":"off"}`)
+    scene()
+  })
+}
+
 // Runs `scene` with the plans free, pro and team, and the groups 1, 2 and 3.
 pub fn with_catalog(scene: fn()) {
   with_server(() => {
