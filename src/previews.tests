@@ -2,7 +2,7 @@ import keys
 import server/scenarios { Reply }
 import ./testing/scene {
   app, check_audience, developer, place_user, pro, set_switch, switch_json, try_preview, try_switch,
-  with_five_users, with_shop,
+  with_five_users, with_shop, with_three_users,
 }
 
 with scenarios
@@ -39,6 +39,20 @@ test "a new switch's preview lists its audience, in pages" {
     expect first.text_at("users.items.0.id") == "bo"
     last = try_preview("coupons", body, "?after={first.text_at("users.next")}")
     expect last.int_at("users.items.size") == 1 and last.text_at("users.items.0.id") == "cy"
+  })
+}
+
+test "each page of a preview is worked out afresh, and nothing is reserved" {
+  with_three_users(() => {
+    first = try_preview("new", switch_json(pro), "?limit=1")
+    expect first.json_at("features") == `[{"name":"new","gains":2,"losses":0}]`
+    expect first.json_at("users.items")
+      == `[{"id":"bo","plan":"pro","group":1,"gains":["new"],"loses":[]}]`
+
+    place_user("cy", "free", 2)
+    last = try_preview("new", switch_json(pro), "?limit=1&after={first.text_at("users.next")}")
+    expect last.body == `{"features":[{"name":"new","gains":1,"losses":0}],"users":{"items":[]}}`
+    expect developer().get("/switches/new").status() == 404
   })
 }
 

@@ -3,8 +3,8 @@ import keys
 import tasks
 import server/scenarios { Reply }
 import ./testing/scene {
-  developer, place_user, refusal, set_switch, switch_json, try_preview, try_switch, with_catalog,
-  with_shop,
+  check_audience, developer, features_of, place_user, pro, refusal, set_catalog, set_switch,
+  switch_json, try_preview, try_switch, with_catalog, with_shop, with_three_users,
 }
 
 with scenarios
@@ -44,6 +44,29 @@ test "a switch has to say whom it covers, and can only name what exists" {
     expect try_switch("a", switch_json(groups: "[4]")).text_at("error") == "unknown_group"
     expect try_switch("a", switch_json(requires: `{"b":"on"}`)).json_at("switches") == `["b"]`
     expect developer().get("/switches/a").status() == 404
+  })
+}
+
+test "case matters in the name of a switch or a plan" {
+  with_three_users(() => {
+    set_switch("Cart", pro)
+    set_switch("cart", `["free"]`)
+    expect features_of("ann") == `{"Cart":false,"cart":true}`
+    _ = refusal(404, "unknown_switch", () => developer().get("/switches/CART"))
+    refused = refusal(422, "unknown_plan", () => try_switch("a", switch_json(`["Pro"]`)))
+    expect refused.json_at("plans") == `["Pro"]`
+  })
+}
+
+test "a plan that's named all is just one plan" {
+  with_three_users(() => {
+    set_catalog(`["free","pro","all"]`, "[1,2]")
+    place_user("di", "all", 1)
+    set_switch("x", `["all"]`)
+    set_switch("y", `"all"`)
+    expect developer().get("/switches/x").json_at("plans") == `["all"]`
+    check_audience("x", ["di"])
+    check_audience("y", ["ann", "bo", "cy", "di"])
   })
 }
 
@@ -202,6 +225,17 @@ test "50 of the longest ids fit in an edit, even if the client escapes every cha
     body = switch_json(include: json.encode(ids).replace("<", `\u003c`))
     expect try_preview("labs", body).status() == 200
     expect try_switch("labs", body).int_at("include.size") == 50
+  })
+}
+
+test "the body of a PUT or a preview may be up to 128 KiB" {
+  with_three_users(() => {
+    set_switch("a")
+    for (size, status) in [(131_073, 413), (131_072, 200)] {
+      body = switch_json().pad_end(size)
+      expect try_preview("a", body).status() == status
+      expect try_switch("a", body).status() == status
+    }
   })
 }
 

@@ -65,6 +65,20 @@ test "a switch that was added since the suggestion isn't emptied until the reque
   })
 }
 
+test "a request has to show that a switch is emptied, even if it's already empty" {
+  with_three_users(() => {
+    set_switch("a", "[]")
+    set_switch("b", "[]", requires: `{"a":"on"}`)
+    edits = `{"b":{"kind":"cover_no_plans"}}`
+    refused = refusal(409, "edits_differ", () => try_retirement("a", always_off))
+    expect refused.json_at("edits") == edits
+
+    expect try_retirement("a", always_off, edits).status() == 200
+    expect developer().get("/switches/b").body
+      == `{"name":"b","plans":[],"groups":"all","requires":{},"audience":0}`
+  })
+}
+
 test "edits that are malformed get 400, and change nothing" {
   with_three_users(() => {
     set_switch("a")
@@ -87,5 +101,14 @@ test "edits that are malformed get 400, and change nothing" {
     }
 
     expect developer().get("/switches/b").json_at("requires") == `{"a":"on"}`
+  })
+}
+
+test "a retirement's body may be up to 1 MiB" {
+  with_three_users(() => {
+    set_switch("a")
+    body = "\{\"replacement\":{always_on}}"
+    expect developer().post("/switches/a/retire", body.pad_end(1_048_577)).status() == 413
+    expect developer().post("/switches/a/retire", body.pad_end(1_048_576)).status() == 200
   })
 }

@@ -2,8 +2,9 @@
 import keys
 import server/scenarios
 import ../testing/scene {
-  always_off, always_on, check_audience, developer, place_user, pro, refusal, same_as, set_switch,
-  suggested, suggestion, suggestion_for, try_retirement, with_five_users, with_three_users,
+  always_off, always_on, check_audience, developer, features_of, place_user, pro, refusal, same_as,
+  set_switch, suggested, suggestion, suggestion_for, try_retirement, with_five_users,
+  with_three_users,
 }
 
 with scenarios
@@ -41,5 +42,20 @@ test "an exclusion holds a switch back when its user is moved, and not once they
 
     place_user("cy", "pro", 2)
     check_audience("search", ["ann", "bo", "cy", "di", "ed"])
+  })
+}
+
+test "an exclusion on a prerequisite of the retired switch can be forgotten" {
+  with_three_users(() => {
+    set_switch("paid", pro)
+    set_switch("search", pro, exclude: `["ann"]`)
+    set_switch("export", requires: `{"paid":"on","search":"on"}`)
+    set_switch("bulk", groups: "[1]", requires: `{"export":"on"}`)
+    edits = `{"bulk":{"kind":"require_instead","switch":"paid","state":"on"}}`
+    expect suggested() == "[{suggestion("export", same_as("paid"), edits)}]"
+    expect try_retirement("export", same_as("paid"), edits).status() == 200
+
+    place_user("ann", "pro", 1)
+    expect features_of("ann") == `{"bulk":true,"paid":true,"search":false}`
   })
 }

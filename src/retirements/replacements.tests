@@ -3,8 +3,9 @@ import keys
 import server/scenarios
 import ../testing/scene {
   always_off, always_on, cart_edits, check_audience, developer, features_of, opposite_of,
-  place_user, pro, refusal, retire_cart, same_as, set_switch, suggested, suggestion, suggestion_for,
-  switch_json, try_retirement, try_switch, with_five_users, with_shop,
+  place_user, pro, refusal, retire_cart, same_as, set_catalog, set_switch, suggested, suggestion,
+  suggestion_for, switch_json, try_retirement, try_switch, with_five_users, with_shop,
+  with_three_users,
 }
 
 with scenarios
@@ -85,5 +86,19 @@ test "a switch for included users isn't suggested until none of them has its pre
     expect developer().get("/switches/labs").json_at("include") == `["ann","di"]`
     check_audience("labs", [])
     expect suggestion_for("labs") == suggestion("labs", always_off)
+  })
+}
+
+test "a replacement promises nothing about a plan that's listed later" {
+  with_three_users(() => {
+    set_switch("paid", `["free","pro"]`)
+    set_switch("report", groups: "[1]", requires: `{"paid":"on"}`)
+    edits = `{"report":{"kind":"drop_prerequisite"}}`
+    expect suggested() == "[{suggestion("paid", always_on, edits)}]"
+    expect try_retirement("paid", always_on, edits).status() == 200
+
+    set_catalog(`["free","pro","team"]`, "[1,2]")
+    place_user("di", "team", 1)
+    expect features_of("di") == `{"report":true}`
   })
 }
