@@ -9,7 +9,7 @@ import ./replies {
   Affected, Person, all_advice, all_pages, ask_for_preview, ask_to_retire, edited_rules, in_order,
   list_at, people, rule_at, rule_json,
 }
-import ./scene { app, developer, set_switch, try_switch }
+import ./scene { app, developer, try_switch }
 
 fn check_people(path: Str, members: Map<Label, Member>) {
   expect all_pages<Person>(query => developer().get("{path}{query}").body)
@@ -60,8 +60,8 @@ fn check_totals(shown: Reply, before: Model, after: Model) {
 pub fn edit_switch(edit model: Model, label: Label, rule: Rule) {
   var after = copy model
   after.rules[label] = rule
-  (bad_name, is_circle) = (after.bad_name(), after.leads(label, label))
-  if bad_name is none and not is_circle {
+  (fault, is_circle) = (after.fault(), after.leads(label, label))
+  if fault is none and not is_circle {
     check_preview(query => ask_for_preview(label, rule, query), model, after)
     expect try_switch(label.name, rule_json(rule)).status() == 200
     model = after
@@ -73,24 +73,24 @@ pub fn edit_switch(edit model: Model, label: Label, rule: Rule) {
   expect shown.status() == refused.status() and shown.body == refused.body
 
   // An edit with both a circle and an unknown prerequisite is refused for whichever is found first.
-  has_both = is_circle and bad_name == "unknown_prerequisite"
-  if bad_name is none or (has_both and refused.status() == 409) {
+  has_both = is_circle and fault == "unknown_prerequisite"
+  if fault is none or (has_both and refused.status() == 409) {
     circle = list_at<Label>(refused, "circle")
     expect refused.status() == 409 and circle.size >= 2
     expect circle.first() == label and circle.last() == label
     for at in 1..circle.size { expect after.rules[circle[at - 1]].needs.has(circle[at]) }
   } else {
-    expect refused.status() == 422 and bad_name == refused.text_at("error")
+    expect refused.status() == 422 and fault == refused.text_at("error")
   }
 
-  if bad_name == "included_and_excluded" {
+  if fault == "included_and_excluded" {
     expect list_at<Label>(refused, "users") == in_order(rule.in_both())
-  } else if bad_name == "unknown_user" {
+  } else if fault == "unknown_user" {
     expect list_at<Label>(refused, "users")
       == in_order(rule.named().filter(id => not model.members.has(id)))
   }
 
-  if bad_name is not none { edit_switch(edit model, label, model.known_part_of(rule)) }
+  if fault is not none { edit_switch(edit model, label, model.known_part_of(rule)) }
 }
 
 pub fn set_tiers(edit model: Model, tiers: Set<Tier>) {
@@ -131,7 +131,7 @@ fn place_batch(edit model: Model, batch: Map<Label, Member>) {
   var after = copy model
   for id, member in batch { after.members[id] = member }
 
-  if after.bad_name() is some(code) {
+  if after.fault() is some(code) {
     expect reply.status() == 422 and reply.text_at("error") == code
     check_people("/users", model.members)
     return place_batch(edit model, batch.filter((_, member) => after.every_member().has(member)))
@@ -160,51 +160,71 @@ fn try_other_edits(label: Label, substitute: Substitute, steps: Steps) {
   }
 }
 
-// Tries every wrong replacement, and then a right one, which needn't be the one that's suggested.
+fn try_retiring_kept(label: Label) {
+  for substitute in every_substitute() {
+    refused = ask_to_retire(label, substitute)
+    expect refused.status() == 409 and refused.text_at("error") == "switch_kept"
+  }
+}
+
+fn try_wrong_replacement(label: Label, wrong: Substitute) {
+  refused = ask_to_retire(label, wrong)
+  expect refused.status() == 409 and refused.text_at("error") == "not_replaceable"
+}
+
+fn try_harmful_replacement(model: Model, label: Label, harmful: Substitute) {
+  refused = ask_to_retire(label, harmful, model.steps_for(harmful, label))
+  expect refused.status() == 409 and model.objections(harmful, label).any(objection => {
+    refused.text_at("error") == objection.code
+      and list_at<Label>(refused, objection.member) == objection.listed
+  })
+}
+
+fn check_no_harm(before: Model, after: Model, retired: Label) {
+  expect not after.is_required(retired) and after.preserves_features_of(before)
+  expect after.preserves_kept_setups_of(before) and after.preserves_kill_switches_of(before)
+  expect after.preserves_exclusions_of(before, retired)
+}
+
+// The model takes the switches that the reply shows, which have to be as the edits would leave
+// them.
+fn retire(edit model: Model, advice: Advice) {
+  gives_edits = empties_any(advice.edits) or Sim.below(2) == 0
+  edits = if gives_edits { some(advice.edits) } else { none }
+  retired = ask_to_retire(advice.name, advice.replacement, edits)
+  before = copy model
+  model.rules.swap_remove(advice.name)
+  for edited, rule in edited_rules(retired) { model.rules[edited] = rule }
+
+  expect model == before.after_following(advice)
+  check_no_harm(before, model, advice.name)
+}
+
+// Tries each replacement that should be refused, and then retires the switch if any is left. That
+// one needn't be the one that's suggested.
 pub fn try_replacements(edit model: Model, label: Label) {
   if not model.rules.has(label) {
     expect ask_to_retire(label, :always_off).status() == 404
     return
   }
 
-  if model.rules[label].is_kept {
-    for substitute in every_substitute() {
-      refused = ask_to_retire(label, substitute)
-      expect refused.status() == 409 and refused.text_at("error") == "switch_kept"
+  if model.rules[label].is_kept { return try_retiring_kept(label) }
+
+  var allowed = List<Substitute>()
+  for substitute in every_substitute() {
+    if not model.can_use(substitute, label) {
+      try_wrong_replacement(label, substitute)
+    } else if not model.objections(substitute, label).is_empty() {
+      try_harmful_replacement(model, label, substitute)
+    } else {
+      allowed.push(substitute)
     }
-
-    return
   }
 
-  for wrong in every_substitute().filter(each => not model.can_use(each, label)) {
-    refused = ask_to_retire(label, wrong)
-    expect refused.status() == 409 and refused.text_at("error") == "not_replaceable"
-  }
-
-  right = every_substitute().filter(each => model.can_use(each, label))
-  for harmful in right.filter(each => not model.objections(each, label).is_empty()) {
-    refused = ask_to_retire(label, harmful, model.steps_for(harmful, label))
-    expect refused.status() == 409 and model.objections(harmful, label).any(objection => {
-      refused.text_at("error") == objection.code
-        and list_at<Label>(refused, objection.member) == objection.listed
-    })
-  }
-
-  harmless = right.filter(each => model.objections(each, label).is_empty())
-  replacement = harmless.last() else return
+  replacement = allowed.last() else return
   edits = model.steps_for(replacement, label)
   try_other_edits(label, replacement, edits)
-
-  gives_edits = empties_any(edits) or Sim.below(2) == 0
-  retired = ask_to_retire(label, replacement, if gives_edits { some(edits) } else { none })
-  before = copy model
-  model.rules.swap_remove(label)
-  for edited, rule in edited_rules(retired) { model.rules[edited] = rule }
-
-  expect model == before.after_following(Advice { name: label, replacement, edits })
-  expect not model.is_required(label) and model.keeps_features_of(before)
-  expect model.keeps_setups_of(before) and model.keeps_kill_switches_of(before)
-  expect model.keeps_exclusions_of(before, label)
+  retire(edit model, Advice { name: label, replacement, edits })
 }
 
 pub type Way = by_request | by_hand
@@ -212,7 +232,7 @@ pub type Way = by_request | by_hand
 // The model makes the edits that were shown, and the service has to end up the same.
 pub fn follow(edit model: Model, advice: Advice, way: Way) {
   (before, after) = (copy model, model.after_following(advice))
-  expect after.keeps_features_of(before)
+  expect after.preserves_features_of(before)
 
   edited = after.rules.filter((label, _) => advice.edits.has(label.name))
   match way {
@@ -221,7 +241,7 @@ pub fn follow(edit model: Model, advice: Advice, way: Way) {
     :by_hand => {
       for label, rule in edited {
         edit_switch(edit model, label, rule)
-        expect model.rules[label] == rule and model.keeps_features_of(before)
+        expect model.rules[label] == rule and model.preserves_features_of(before)
       }
 
       expect developer().delete("/switches/{advice.name.name}").status() == 204
@@ -239,12 +259,9 @@ pub fn check_advice(model: Model) {
       and not model.has_to_stay(label)
   )
   for advice in shown {
-    after = model.after_following(advice)
     expect model.can_use(advice.replacement, advice.name)
     expect model.objections(advice.replacement, advice.name).is_empty()
-    expect not after.is_required(advice.name) and after.keeps_features_of(model)
-    expect after.keeps_setups_of(model) and after.keeps_kill_switches_of(model)
-    expect after.keeps_exclusions_of(model, advice.name)
+    check_no_harm(model, model.after_following(advice), advice.name)
   }
 }
 

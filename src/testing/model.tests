@@ -1,4 +1,5 @@
-// A slow, plain version of the service, written from SPEC.md. It uses nothing of the real one's.
+// A slow, plain version of the service, written from the rules in SPEC.md, README.md and NOTES.md.
+// It uses nothing of the real one's, so that one slip can't change both.
 import json { Json }
 
 pub type Label = a | b | c | d
@@ -64,9 +65,9 @@ pub fn Model.used_cohorts(self) -> Set<Cohort> {
   used
 }
 
-// The refusal for a change that would leave things like this, if they name what doesn't exist, or
-// put a user in both of a switch's lists.
-pub fn Model.bad_name(self) -> Text? {
+// The code that refuses a change which would leave things like this, if they name what doesn't
+// exist, or put a user in both of a switch's lists.
+pub fn Model.fault(self) -> Text? {
   if not @tiers.has_all(@used_tiers()) { return "unknown_plan" }
   if not @cohorts.has_all(@used_cohorts()) { return "unknown_group" }
   if @rules.any((_, rule) => not rule.in_both().is_empty()) { return "included_and_excluded" }
@@ -278,14 +279,14 @@ pub fn Model.after_following(self, advice: Advice) -> Model {
   after
 }
 
-pub fn Model.keeps_features_of(self, before: Model) -> Bool {
+pub fn Model.preserves_features_of(self, before: Model) -> Bool {
   @everyone().all(who => {
     @rules.all((label, _) => @gets(who, label) == before.gets(who, label))
   })
 }
 
 // Each switch that was kept is still here, and only its prerequisites may have changed.
-pub fn Model.keeps_setups_of(self, before: Model) -> Bool {
+pub fn Model.preserves_kept_setups_of(self, before: Model) -> Bool {
   before.rules.all((label, was) => {
     not was.is_kept or (@rules.get(label) is some(now) and now == Rule { ..was, needs: now.needs })
   })
@@ -298,7 +299,7 @@ fn Model.with_setup(self, label: Label, setup: Rule) -> Model {
 }
 
 // Turning any kept switch off or on, for everyone or for one user, does just what it did before.
-pub fn Model.keeps_kill_switches_of(self, before: Model) -> Bool {
+pub fn Model.preserves_kill_switches_of(self, before: Model) -> Bool {
   on = Rule { tiers: none, cohorts: none, needs: Map() }
   off = Rule { ..on, tiers: Set<Tier>() }
   var setups: List<Rule> = [on, off]
@@ -308,14 +309,14 @@ pub fn Model.keeps_kill_switches_of(self, before: Model) -> Bool {
 
   before.rules.all((label, rule) => {
     not rule.is_kept or setups.all(setup => {
-      @with_setup(label, setup).keeps_features_of(before.with_setup(label, setup))
+      @with_setup(label, setup).preserves_features_of(before.with_setup(label, setup))
     })
   })
 }
 
 // Whoever the retired switch excluded gets the same features as they would have, wherever they
 // move.
-pub fn Model.keeps_exclusions_of(self, before: Model, retired: Label) -> Bool {
+pub fn Model.preserves_exclusions_of(self, before: Model, retired: Label) -> Bool {
   before.rules[retired].excluded.all(id => @every_member().all(member => {
     who = Someone { id, member }
     @rules.all((label, _) => @gets(who, label) == before.gets(who, label))
