@@ -3,15 +3,12 @@
 ones, and checks each route's answer and its time. README.md says how to run it."""
 import statistics
 import sys
-import time
 from pathlib import Path
 
 sys.path.append(str(Path(__file__).parent.parent / "test"))
-from service import APP, call, running, slowest
+from limits import GROUPS, NAMES, PLANS, fill, prerequisites, switch
+from service import APP, call, running, seconds_for, slowest
 
-PLANS = [f"p{n:02}".ljust(100, "x") for n in range(20)]
-GROUPS = [2**63 - 1000 + n for n in range(1000)]
-NAMES = [f"s{n:03}".ljust(100, "x") for n in range(500)]
 USERS = [{"id": f"{n:06}".rjust(255, "u"), "plan": PLANS[n % 20], "group": GROUPS[n // 20 % 1000]}
          for n in range(100_000)]
 IDS = [user["id"] for user in USERS]
@@ -24,42 +21,23 @@ def excluded(at):
     return NAMED[at][25:] if at else []
 
 
-def unnamed_switch(at):
-    """Each switch requires the first, and the 49 before itself."""
-    requires = NAMES[:min(at, 1)] + NAMES[max(at - 49, 1):at]
-    return {"plans": PLANS, "groups": GROUPS, "requires": dict.fromkeys(requires, "on")}
-
-
-def switch(at):
+def naming_switch(at):
     included = [user for user in NAMED[at] if user not in excluded(at)]
-    return unnamed_switch(at) | {"include": included, "exclude": excluded(at), "keep": at % 2 == 1}
-
-
-def fill():
-    call("PUT", "/plans", body={"plans": PLANS})
-    call("PUT", "/groups", body={"groups": GROUPS})
-    for at in range(0, len(USERS), 1000):
-        call("POST", "/users", body={"users": USERS[at:at + 1000]}, status=204)
-    for at, name in enumerate(NAMES):
-        call("PUT", "/switches/{}", name, body=unnamed_switch(at))
-
-
-def seconds_for(route, *names):
-    began = time.monotonic()
-    call("GET", route, *names)
-    return time.monotonic() - began
+    lists = {"include": included, "exclude": excluded(at)}
+    return switch(prerequisites(at)) | lists | {"keep": at % 2 == 1}
 
 
 def lookup_cost():
     """A machine's speed drifts, so each lookup is timed against a request that reads no switch."""
     return statistics.median(
-        seconds_for("/users/{}/features", user) / seconds_for("/users") for user in IDS[:200])
+        seconds_for(call, "GET", "/users/{}/features", user) / seconds_for(call, "GET", "/users")
+        for user in IDS[:200])
 
 
 def name_users():
     before = lookup_cost()
     for at, name in enumerate(NAMES):
-        call("PUT", "/switches/{}", name, body=switch(at))
+        call("PUT", "/switches/{}", name, body=naming_switch(at))
     slowdown = lookup_cost() / before
     print(f"with users named, a lookup takes {slowdown:.2f} times as long")
     assert slowdown < 1.5
@@ -85,13 +63,13 @@ def check_answers():
     page = call("GET", "/switches/{}/audience?after={}", last, page["next"])
     assert page["items"] == audience[1000:2000]
 
-    preview = call("POST", "/switches/{}/preview", first, body=switch(0) | {"groups": []})
+    preview = call("POST", "/switches/{}/preview", first, body=naming_switch(0) | {"groups": []})
     assert preview["features"] == [
         {"name": name, "gains": 0, "losses": size - 50} for name, size in zip(NAMES, sizes)]
     assert [each["id"] for each in preview["users"]["items"]] \
         == [user for user in IDS[:150] if user not in NAMED[0]]
 
-    preview = call("POST", "/switches/{}/preview", last, body=unnamed_switch(499))
+    preview = call("POST", "/switches/{}/preview", last, body=switch(prerequisites(499)))
     assert [each["id"] for each in preview["users"]["items"]] == excluded(499)
     assert [each["name"] for each in call("GET", "/retirements")["retirements"]] == [first]
 
@@ -107,7 +85,7 @@ def check_edits():
 
 
 with running():
-    fill()
+    fill(USERS)
     name_users()
     check_answers()
     check_edits()

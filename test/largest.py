@@ -1,30 +1,10 @@
 #!/usr/bin/env python3
 """Fills the built program to every limit, and checks each route's answer at that size."""
+from limits import GROUPS, NAMES, PLANS, fill, prerequisites, switch
 from service import APP, call, running
 
-PLANS = [f"p{n:02}".ljust(100, "x") for n in range(20)]
-GROUPS = [2**63 - 1000 + n for n in range(1000)]
-NAMES = [f"s{n:03}".ljust(100, "x") for n in range(500)]
 USERS = [{"id": f"u{p:02}-{g:03}".ljust(255, "x"), "plan": plan, "group": group}
          for p, plan in enumerate(PLANS) for g, group in enumerate(GROUPS)]
-
-
-def switch(requires, groups=GROUPS):
-    return {"plans": PLANS, "groups": groups, "requires": {name: "on" for name in requires}}
-
-
-def prerequisites(at):
-    """Each switch requires the first, and the 49 before itself."""
-    return NAMES[:min(at, 1)] + NAMES[max(at - 49, 1):at]
-
-
-def fill():
-    call("PUT", "/plans", body={"plans": PLANS})
-    call("PUT", "/groups", body={"groups": GROUPS})
-    for at in range(0, len(USERS), 1000):
-        call("POST", "/users", body={"users": USERS[at:at + 1000]}, status=204)
-    for at, name in enumerate(NAMES):
-        call("PUT", "/switches/{}", name, body=switch(prerequisites(at)))
 
 
 def check_limits():
@@ -102,7 +82,7 @@ def check_edits():
 
 
 with running():
-    fill()
+    fill(USERS)
     check_limits()
     check_answers()
     check_kept()

@@ -2,9 +2,8 @@
 """Checks that edits are as quick just after many switches are added as they are once Postgres has
 counted the rows again. Here it only counts when it's told to, so nothing has to wait."""
 import random
-import time
 
-from service import call, psql, running
+from service import call, psql, running, seconds_for
 
 NAMES = [f"feature-{n:03}" for n in range(500)]
 USERS = [f"u{n:02}" for n in range(50)]
@@ -43,12 +42,6 @@ def add(positions, shape, include=()):
 
 def count_rows():
     psql(f"analyze {', '.join(TABLES)}")
-
-
-def seconds_for(edit):
-    began = time.monotonic()
-    edit()
-    return time.monotonic() - began
 
 
 def retire_middle():

@@ -27,6 +27,12 @@ def call(method, route, *names, body=None, token=ADMIN, status=200):
     return json.loads(text) if text else None
 
 
+def seconds_for(action, *arguments):
+    began = time.monotonic()
+    action(*arguments)
+    return time.monotonic() - began
+
+
 def psql(command, rows=None):
     subprocess.run(["psql", os.environ["DATABASE_URL"], "-Xqc", command],
                    input=rows, text=True, check=True)
