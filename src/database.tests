@@ -75,16 +75,19 @@ test "two writers that aren't serializable can't close a circle between them" {
   })
 }
 
-// Runs `scene` on a database from before the rules, with the server not yet started.
-fn with_old_rows(prerequisites: Sql, scene: fn()) {
+// How many of the migration steps an older build had. A step is only ever added at the end.
+const steps_before_circle_rules = 5
+const steps_before_named_users = 8
+const steps_before_kept_switches = 9
+
+// Runs `scene` on an older build's database, with the server not yet started.
+fn with_old_database(steps: Size, inserts: [Sql], scene: fn()) {
+  test_db.run(main.main, Migrations.steps[..steps], autostart: false, inserts: inserts, scene)
+}
+
+fn with_old_prerequisites(prerequisites: Sql, scene: fn()) {
   switches: Sql = "insert into switch (name) values ('a'), ('b'), ('c')"
-  test_db.run(
-    main.main,
-    Migrations.steps[..5],
-    autostart: false,
-    inserts: [switches, prerequisites],
-    scene,
-  )
+  with_old_database(steps_before_circle_rules, [switches, prerequisites], scene)
 }
 
 fn upgrade() {
@@ -93,7 +96,8 @@ fn upgrade() {
 }
 
 test "an upgrade keeps the saved prerequisites" {
-  with_old_rows("insert into prerequisite values ('a', 'b', true), ('b', 'c', false)", () => {
+  rows: Sql = "insert into prerequisite values ('a', 'b', true), ('b', 'c', false)"
+  with_old_prerequisites(rows, () => {
     upgrade()
     expect developer().get("/switches/b").json_at("requires") == `{"c":"off"}`
   })
@@ -101,7 +105,7 @@ test "an upgrade keeps the saved prerequisites" {
 
 test "an upgrade stops at a saved circle, until it's broken" {
   rows: Sql = "insert into prerequisite values ('a', 'b', true), ('b', 'c', true), ('c', 'b', true)"
-  with_old_rows(rows, () => {
+  with_old_prerequisites(rows, () => {
     stopped = scenarios.run_command("")
     expect stopped.exit_code == 2
     expect stopped.stderr.contains("step check_for_saved_circles was rejected with P0001")
@@ -120,7 +124,7 @@ test "a database from before users could be named opens with both lists empty" {
     "insert into switch (name) values ('a')",
   ]
 
-  test_db.run(main.main, Migrations.steps[..8], autostart: false, inserts: inserts, () => {
+  with_old_database(steps_before_named_users, inserts, () => {
     upgrade()
     expect developer().get("/switches/a").body
       == `{"name":"a","plans":"all","groups":"all","requires":{},"audience":1}`
@@ -131,7 +135,7 @@ test "a database from before users could be named opens with both lists empty" {
 
 test "a database from before switches could be kept opens with none kept" {
   inserts: List<Sql> = ["insert into switch (name) values ('a')"]
-  test_db.run(main.main, Migrations.steps[..9], autostart: false, inserts: inserts, () => {
+  with_old_database(steps_before_kept_switches, inserts, () => {
     upgrade()
     expect developer().get("/switches/a").body
       == `{"name":"a","plans":"all","groups":"all","requires":{},"audience":0}`
