@@ -3,20 +3,9 @@ import server/db
 import server/db_rules
 
 // A prerequisite doesn't lead back to its own dependent. The first test spares a new switch the
-// search. This is part of two steps below, so it can't be edited either.
+// search, and `offset 0` makes each step of it an index lookup. This is part of two steps below, so
+// it can't be edited either.
 const closes_no_circle: Literal = """
-  not exists (select 1 from prerequisite where required = new.dependent)
-  or not exists (
-    with recursive reached (name) as (
-      select new.required
-      union
-      select next.required from reached join prerequisite next on next.dependent = reached.name)
-    select 1 from reached where reached.name = new.dependent)
-  """
-
-// The same rule, which replaces that one. With a join, Postgres may plan to read the whole table at
-// each step if it was small when it was last counted. `offset 0` makes each step an index lookup.
-const closes_no_circle_by_lookups: Literal = """
   not exists (select 1 from prerequisite where required = new.dependent)
   or not exists (
     with recursive reached (name) as (
@@ -24,6 +13,19 @@ const closes_no_circle_by_lookups: Literal = """
       union
       select next.required from reached,
         lateral (select required from prerequisite where dependent = reached.name offset 0) next)
+    select 1 from reached where reached.name = new.dependent)
+  """
+
+// An earlier form of that rule, which is only here because two steps have run with it. For its
+// join, Postgres may plan to read the whole table at each step, if that was small when it was last
+// counted.
+const dropped_circle_rule: Literal = """
+  not exists (select 1 from prerequisite where required = new.dependent)
+  or not exists (
+    with recursive reached (name) as (
+      select new.required
+      union
+      select next.required from reached join prerequisite next on next.dependent = reached.name)
     select 1 from reached where reached.name = new.dependent)
   """
 
@@ -63,8 +65,8 @@ pub Migrations is db.Schema {
         create index prerequisite_by_required on prerequisite (required)
         """,
     ),
-    db_rules.on_insert("no_circle_is_added", "prerequisite", closes_no_circle),
-    db_rules.on_update("no_circle_is_made", "prerequisite", closes_no_circle),
+    db_rules.on_insert("no_circle_is_added", "prerequisite", dropped_circle_rule),
+    db_rules.on_update("no_circle_is_made", "prerequisite", dropped_circle_rule),
 
     // Those rules only see later writes, so this checks the rows that were already saved. The names
     // go to Postgres's log, and the server's has only the name of the step.
@@ -103,8 +105,8 @@ pub Migrations is db.Schema {
     db.step("add_is_kept", "alter table switch add column is_kept boolean not null default false"),
 
     // The new rules come first, so that there's never a moment with none.
-    db_rules.on_insert("insert_closes_no_circle", "prerequisite", closes_no_circle_by_lookups),
-    db_rules.on_update("update_closes_no_circle", "prerequisite", closes_no_circle_by_lookups),
+    db_rules.on_insert("insert_closes_no_circle", "prerequisite", closes_no_circle),
+    db_rules.on_update("update_closes_no_circle", "prerequisite", closes_no_circle),
     db_rules.drop("no_circle_is_added"),
     db_rules.drop("no_circle_is_made"),
   ]

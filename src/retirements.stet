@@ -17,7 +17,7 @@ import ./core/retirement {
 import ./core/segments { Segment }
 import ./refusals { listing }
 import ./stored_board
-import ./switches { NamedSwitch }
+import ./switches { ShownSwitch }
 import ./users
 
 pub fn add_routes(edit router: http.Router<Text>) {
@@ -59,7 +59,7 @@ fn suggest(request: http.Request, board: Board, segments: [Segment]) -> List<Sug
 data Retirement { replacement: Replacement, edits: Edits? }
 Retirement is Json { null_is_none = false }
 
-data Retired is Json { edited: List<NamedSwitch> }
+data Retired is Json { edited: List<ShownSwitch> }
 
 fn retire(writer: Writer, edit tx: Tx, name: Name, wanted: Retirement) -> Retired {
   // It only deletes the switch that was named, and only if the replacement is right for the whole
@@ -148,7 +148,7 @@ fn retire(writer: Writer, edit tx: Tx, name: Name, wanted: Retirement) -> Retire
   }
 
   stored_board.delete(writer, edit tx, name)
-  Retired { edited: dependents.map(dependent => switches.named(after, dependent)) }
+  Retired { edited: dependents.map(dependent => switches.shown(after, dependent)) }
 }
 
 fn conflict_for(refusal: Refusal, board: Board, name: Name) -> error.Error {

@@ -29,10 +29,10 @@ const max_named_users = 50
 // The largest switch takes 105 KB, if the client escapes every character of its users' ids.
 pub const max_edit_size = 128 << 10
 
-pub data NamedSwitch is Json { name: Name, switch: Flat<WrittenSwitch> }
+pub data ShownSwitch is Json { name: Name, switch: Flat<WrittenSwitch> }
 
-pub fn named(board: Board, name: Name) -> NamedSwitch {
-  NamedSwitch { name, switch: Flat(board.switches[name].written()) }
+pub fn shown(board: Board, name: Name) -> ShownSwitch {
+  ShownSwitch { name, switch: Flat(board.switches[name].written()) }
 }
 
 pub fn unknown() -> error.Error { error.new(404, "no such switch", code: "unknown_switch") }
@@ -87,7 +87,7 @@ pub fn edited(edit tx: Tx, board: Board, name: Name, switch: Switch) -> Board {
   }
 }
 
-fn put_switch(writer: Writer, edit tx: Tx, name: Name, sent: WrittenSwitch) -> NamedSwitch {
+fn put_switch(writer: Writer, edit tx: Tx, name: Name, sent: WrittenSwitch) -> ShownSwitch {
   // What's saved is the edit that was sent, which is the one that a preview shows.
   claim if succeeds { stored_board.save returned _ }
   claim before stored_board.save(_, _, saved, saved_name) {
@@ -98,7 +98,7 @@ fn put_switch(writer: Writer, edit tx: Tx, name: Name, sent: WrittenSwitch) -> N
   before = stored_board.load(edit tx)
   after = edited(edit tx, before, name, sent.switch())
   stored_board.save(writer, edit tx, after, name)
-  named(after, name)
+  shown(after, name)
 }
 
 fn delete_switch(writer: Writer, edit tx: Tx, name: Name) {

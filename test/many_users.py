@@ -67,11 +67,11 @@ def check_named_users(users):
 
 
 def check_dropping(name, listed, used):
-    for kept in [some_of(listed) for _ in range(4)] + [set()]:
-        if used - kept:
-            refusal = quickly("PUT", f"/{name}", body={name: sorted(kept)}, status=409)
-            assert refusal[name] == sorted(used - kept)
-        for allowed in [sorted(kept | used), listed]:
+    for wanted in [some_of(listed) for _ in range(4)] + [set()]:
+        if used - wanted:
+            refusal = quickly("PUT", f"/{name}", body={name: sorted(wanted)}, status=409)
+            assert refusal[name] == sorted(used - wanted)
+        for allowed in [sorted(wanted | used), listed]:
             assert quickly("PUT", f"/{name}", body={name: allowed})[name] == allowed
 
 

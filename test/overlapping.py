@@ -72,8 +72,8 @@ def check_named_users():
     for _ in range(30):
         call("POST", "/users", body={"users": users}, status=204)
         name(ids)
-        deleted, kept = ids[:3], ids[3:]
-        lists = overlapping_lists(kept)
+        deleted, remaining = ids[:3], ids[3:]
+        lists = overlapping_lists(remaining)
         with ThreadPoolExecutor(10) as callers:
             calls = [callers.submit(name, listed) for listed in lists]
             calls += [callers.submit(call, "DELETE", "/users/{}", user, status=204)

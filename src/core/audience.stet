@@ -104,14 +104,14 @@ pub proof fn unnamed_users_are_alike(board: Board, name: Name, user: Segment) {
 // For each switch, whether it's on in each of a list of segments.
 pub type Answers = Map<Name, List<Bool>>
 
-pub spec fn is_right(row: [Bool], board: Board, name: Name, segments: [Segment]) -> Bool {
-  row.size == segments.size
-    and every at, segment in segments { row[at] == is_on(board, name, segment) }
+pub spec fn is_right(told: [Bool], board: Board, name: Name, segments: [Segment]) -> Bool {
+  told.size == segments.size
+    and every at, segment in segments { told[at] == is_on(board, name, segment) }
 }
 
-pub spec fn has_rows(rows: Answers, board: Board, segments: [Segment]) -> Bool {
+pub spec fn are_answers(known: Answers, board: Board, segments: [Segment]) -> Bool {
   every name, _ in board.switches {
-    rows.has(name) and is_right(rows[name], board, name, segments)
+    known.has(name) and is_right(known[name], board, name, segments)
   }
 }
 
@@ -129,13 +129,13 @@ pub fn answers(board: Board, segments: [Segment]) -> Answers {
       known.has(earlier) and is_right(known[earlier], board, earlier, segments)
     }
 
-    known[name] = row_for(board, name, segments, positions, known)
+    known[name] = answers_for(board, name, segments, positions, known)
   }
 
   known
 }
 
-fn row_for(
+fn answers_for(
   board: Board,
   name: Name,
   segments: [Segment],
@@ -150,20 +150,20 @@ fn row_for(
   claim is_right(result, board, name, segments)
 
   switch = board.switches[name]
-  var row = covered(switch, segments, positions)
+  var told = covered(switch, segments, positions)
   for required, state in switch.requires {
-    invariant row.size == segments.size
+    invariant told.size == segments.size
     invariant every at, segment in segments {
-      row[at]
+      told[at]
         == (covers(switch, segment) and every other, wanted in switch.requires {
           _rest.has(other) or is_on(board, other, segment) == (wanted is :on)
         })
     }
 
-    keep_matching(edit row, known[required], state.is_on)
+    turn_off_unless(edit told, known[required], state.is_on)
   }
 
-  row
+  told
 }
 
 // Where each user is in a list of segments. With this a switch looks up its own few users, which is
@@ -197,63 +197,63 @@ fn covered(switch: Switch, segments: [Segment], positions: Positions) -> List<Bo
   claim result.size == segments.size
   claim every at, segment in segments { result[at] == covers(switch, segment) }
 
-  var row =
+  var told =
     segments.map(segment => switch.plans.has(segment.plan) and switch.groups.has(segment.group))
-  set_users(edit row, segments, positions, switch.include, true)
-  set_users(edit row, segments, positions, switch.exclude, false)
-  row
+  set_users(edit told, segments, positions, switch.include, true)
+  set_users(edit told, segments, positions, switch.exclude, false)
+  told
 }
 
 fn set_users(
-  edit row: [Bool],
+  edit told: [Bool],
   segments: [Segment],
   positions: Positions,
   ids: Set<UserId>,
   is_covered: Bool,
 ) {
-  proved require row.size == segments.size and are_positions(positions, segments)
-  claim row.size == segments.size
+  proved require told.size == segments.size and are_positions(positions, segments)
+  claim told.size == segments.size
   claim every at, segment in segments {
-    row[at] == if segment.user is some(id) and ids.has(id) { is_covered } else { (old row)[at] }
+    told[at] == if segment.user is some(id) and ids.has(id) { is_covered } else { (old told)[at] }
   }
 
   for id in ids {
     invariant every at, segment in segments {
-      row[at]
+      told[at]
         == if segment.user is some(done) and ids.has(done) and not _rest.has(done) {
           is_covered
         } else {
-          (old row)[at]
+          (old told)[at]
         }
     }
 
     found = positions.get(id) else continue
-    spec before = row
+    spec before = told
     for done, at in found {
-      invariant every other in 0..row.size {
-        row[other] == if found[..done].has(other) { is_covered } else { before[other] }
+      invariant every other in 0..told.size {
+        told[other] == if found[..done].has(other) { is_covered } else { before[other] }
       }
 
-      row[at] = is_covered
+      told[at] = is_covered
     }
   }
 }
 
-fn keep_matching(edit row: [Bool], other: [Bool], wanted: Bool) {
-  require row.size == other.size
-  claim row.size == other.size
-  claim every at in 0..row.size { row[at] == ((old row)[at] and other[at] == wanted) }
+fn turn_off_unless(edit told: [Bool], other: [Bool], wanted: Bool) {
+  require told.size == other.size
+  claim told.size == other.size
+  claim every at in 0..told.size { told[at] == ((old told)[at] and other[at] == wanted) }
 
-  for at in 0..row.size { row[at] = row[at] and other[at] == wanted }
+  for at in 0..told.size { told[at] = told[at] and other[at] == wanted }
 }
 
 // Whoever gets the feature is covered, so this only has to look up the others.
-pub fn covers_all(board: Board, name: Name, segments: [Segment], rows: Answers) -> Bool {
-  proved require board.switches.has(name) and has_rows(rows, board, segments)
+pub fn covers_all(board: Board, name: Name, segments: [Segment], known: Answers) -> Bool {
+  proved require board.switches.has(name) and are_answers(known, board, segments)
   claim result == every segment in segments { covers(board.switches[name], segment) }
 
   switch = board.switches[name]
-  for at, is_told in rows[name] {
+  for at, is_told in known[name] {
     if is_told { continue }
 
     segment = segments[at]
@@ -270,9 +270,9 @@ pub fn features(board: Board, segment: Segment) -> Map<Name, Bool> {
   claim every name: Name { result.has(name) == board.switches.has(name) }
   claim every name, told in result { told == is_on(board, name, segment) }
 
-  rows = answers(board, [segment])
+  known = answers(board, [segment])
   var told = Map<Name, Bool>()
-  for name, _ in board.switches { told[name] = rows[name][0] }
+  for name, _ in board.switches { told[name] = known[name][0] }
 
   told
 }
@@ -282,10 +282,10 @@ pub fn reached(board: Board, name: Name, segments: [Segment]) -> List<Segment> {
   require board.switches.has(name)
   claim result == segments.filter(segment => is_on(board, name, segment))
 
-  rows = answers(board, segments)
+  known = answers(board, segments)
   var found = List<Segment>()
   for at, segment in segments {
-    if rows[name][at] { found.push(segment) }
+    if known[name][at] { found.push(segment) }
   }
 
   found
@@ -301,7 +301,7 @@ pub fn counts(board: Board, headcounts: [Headcount]) -> Map<Name, Int> {
     result.get(name) == some(audience_size(board, name, headcounts))
   }
 
-  rows = answers(board, headcounts.map(each => each.segment))
+  known = answers(board, headcounts.map(each => each.segment))
   var sizes = Map<Name, Int>()
   for name, _ in board.switches {
     invariant every other, _ in board.switches {
@@ -309,7 +309,7 @@ pub fn counts(board: Board, headcounts: [Headcount]) -> Map<Name, Int> {
     }
 
     var total = 0
-    for at, is_told in rows[name] {
+    for at, is_told in known[name] {
       invariant total == audience_size(board, name, headcounts[..at])
 
       if is_told { total += headcounts[at].users }

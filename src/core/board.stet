@@ -140,8 +140,8 @@ pub fn Board.with_switch(self, name: Name, take switch: Switch) -> Board {
 
   var switches = Switches()
   switches[name] = switch
-  for other, kept in @switches {
-    if other != name { switches[other] = kept }
+  for other, unchanged in @switches {
+    if other != name { switches[other] = unchanged }
   }
 
   Board(switches)

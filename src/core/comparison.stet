@@ -68,9 +68,10 @@ pub fn compare(before: Board, after: Board, headcounts: [Headcount]) -> Comparis
   }
 }
 
-spec fn has_rows(rows: Answers, names: Board, board: Board, segments: [Segment]) -> Bool {
-  every name, _ in names.switches {
-    rows.has(name) and is_right(rows[name], board, name, segments)
+// `known` has what `board` answers for each of the switches that `asked` has.
+spec fn has_answers_for(known: Answers, asked: Board, board: Board, segments: [Segment]) -> Bool {
+  every name, _ in asked.switches {
+    known.has(name) and is_right(known[name], board, name, segments)
   }
 }
 
@@ -81,8 +82,8 @@ fn impacts(
   was: Answers,
   will_be: Answers,
 ) -> Map<Name, Impact> {
-  proved require has_rows(was, after, before, headcounts.map(each => each.segment))
-  proved require has_rows(will_be, after, after, headcounts.map(each => each.segment))
+  proved require has_answers_for(was, after, before, headcounts.map(each => each.segment))
+  proved require has_answers_for(will_be, after, after, headcounts.map(each => each.segment))
   claim are_impacts(result, before, after, headcounts)
 
   var found = Map<Name, Impact>()
@@ -95,14 +96,14 @@ fn impacts(
           and impact.losses == users_gaining(after, before, other, headcounts))
     }
 
-    (old_row, new_row) = (was[name][..], will_be[name][..])
+    (was_on, will_be_on) = (was[name][..], will_be[name][..])
     var gains = 0, losses = 0
     for at, each in headcounts {
       invariant gains == users_gaining(before, after, name, headcounts[..at])
       invariant losses == users_gaining(after, before, name, headcounts[..at])
 
-      if new_row[at] and not old_row[at] { gains += each.users }
-      if old_row[at] and not new_row[at] { losses += each.users }
+      if will_be_on[at] and not was_on[at] { gains += each.users }
+      if was_on[at] and not will_be_on[at] { losses += each.users }
     }
 
     found[name] = Impact { gains, losses }
@@ -118,8 +119,8 @@ fn affected(
   was: Answers,
   will_be: Answers,
 ) -> List<Segment> {
-  proved require has_rows(was, after, before, segments)
-    and has_rows(will_be, after, after, segments)
+  proved require has_answers_for(was, after, before, segments)
+    and has_answers_for(will_be, after, after, segments)
   claim result == segments.filter(segment => differs(before, after, segment))
 
   var is_affected = List.filled(segments.size, false)

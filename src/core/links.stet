@@ -1,6 +1,6 @@
 // A switch may decide nothing today and still be how a kill switch reaches a feature. Such a
 // switch can only be replaced by something that stays right whatever the kept switches are set to.
-import ./audience { Answers, covers, has_rows, is_on }
+import ./audience { Answers, covers, are_answers, is_on }
 import ./board { Board }
 import ./names { Name }
 import ./redundancy { Replacement }
@@ -54,7 +54,7 @@ pub spec fn only_follows(
 }
 
 // The switch has no link, or this is one of the two ways to retire one that has.
-pub spec fn keeps_links(
+pub spec fn preserves_links(
   replacement: Replacement,
   switch: Switch,
   board: Board,
@@ -69,17 +69,17 @@ pub spec fn keeps_links(
   }
 }
 
-pub fn are_kept_by(
+pub fn are_preserved_by(
   replacement: Replacement,
   board: Board,
   name: Name,
   segments: [Segment],
-  rows: Answers,
+  known: Answers,
   links: Set<Name>,
 ) -> Bool {
-  proved require board.switches.has(name) and has_rows(rows, board, segments)
+  proved require board.switches.has(name) and are_answers(known, board, segments)
   proved require are_links(links, board)
-  claim result == keeps_links(replacement, board.switches[name], board, segments)
+  claim result == preserves_links(replacement, board.switches[name], board, segments)
 
   switch = board.switches[name]
   if not switch.requires.any((required, _) => links.has(required)) { return true }
@@ -95,10 +95,10 @@ pub fn are_kept_by(
 
   if switch.requires.get(link) != some(state) { return false }
   for other, wanted in switch.requires {
-    if other != link and (links.has(other) or rows[other].has(not wanted.is_on)) { return false }
+    if other != link and (links.has(other) or known[other].has(not wanted.is_on)) { return false }
   }
 
-  audience.covers_all(board, name, segments, rows)
+  audience.covers_all(board, name, segments, known)
 }
 
 // Returns the kept switches that this one requires, directly or through others, in order.

@@ -2,7 +2,7 @@
 // of the catalog's, and not just today's users', so that it also holds for whoever signs up
 // tomorrow.
 import json { Json }
-import ./audience { Answers, has_rows, is_on }
+import ./audience { Answers, are_answers, is_on }
 import ./board { Board }
 import ./names { Name }
 import ./segments { Segment }
@@ -72,18 +72,18 @@ pub fn fits(
   board: Board,
   name: Name,
   segments: [Segment],
-  rows: Answers,
+  known: Answers,
 ) -> Bool {
-  proved require board.switches.has(name) and has_rows(rows, board, segments)
+  proved require board.switches.has(name) and are_answers(known, board, segments)
   claim result == replaces(replacement, board, name, segments)
 
   if segments.is_empty() { return false }
-  (row, requires) = (rows[name], board.switches[name].requires)
+  (told, requires) = (known[name], board.switches[name].requires)
   match replacement {
-    :always_on => not row.has(false)
-    :always_off => not row.has(true)
-    :same_as(other) => requires.has(other.switch) and row == rows[other.switch]
-    :opposite_of(other) => requires.has(other.switch) and are_opposite(row, rows[other.switch])
+    :always_on => not told.has(false)
+    :always_off => not told.has(true)
+    :same_as(other) => requires.has(other.switch) and told == known[other.switch]
+    :opposite_of(other) => requires.has(other.switch) and are_opposite(told, known[other.switch])
   }
 }
 

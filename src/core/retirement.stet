@@ -2,9 +2,9 @@
 part proofs/retirement
 
 import json { Json }
-import ./audience { Answers, covers, has_rows, is_on, is_unnamed, unnamed_users_are_alike }
+import ./audience { Answers, covers, are_answers, is_on, is_unnamed, unnamed_users_are_alike }
 import ./board { Board, is_chain, is_circle, needs, prerequisites_come_first }
-import ./links { are_links, is_link, keeps_links, only_follows }
+import ./links { are_links, is_link, preserves_links, only_follows }
 import ./names { Group, Name, Plan, UserId }
 import ./redundancy { Replacement, is_candidate, replaces, says_on }
 import ./segments { Segment }
@@ -106,7 +106,7 @@ fn kept_in_the_way(board: Board, retired: Name, replacement: Replacement) -> Lis
 }
 
 // The switch isn't kept, no exclusion is forgotten, and no kept switch is cut off or in the way.
-pub spec fn loses_nothing(
+pub spec fn meets_safeguards(
   replacement: Replacement,
   board: Board,
   name: Name,
@@ -115,7 +115,7 @@ pub spec fn loses_nothing(
   board.switches.get(name) is some(retired)
     and not retired.is_kept
     and (retired.exclude.is_empty() or replacement is :always_off)
-    and keeps_links(replacement, retired, board, segments)
+    and preserves_links(replacement, retired, board, segments)
     and every _, switch in board.switches { not is_in_the_way(switch, name, replacement) }
 }
 
@@ -125,7 +125,8 @@ pub spec fn can_retire(
   name: Name,
   segments: [Segment],
 ) -> Bool {
-  replaces(replacement, board, name, segments) and loses_nothing(replacement, board, name, segments)
+  replaces(replacement, board, name, segments)
+    and meets_safeguards(replacement, board, name, segments)
 }
 
 pub type Refusal =
@@ -141,18 +142,18 @@ fn refusal_of(
   board: Board,
   name: Name,
   segments: [Segment],
-  rows: Answers,
+  known: Answers,
   linked: Set<Name>,
 ) -> Refusal? {
-  proved require has_rows(rows, board, segments) and are_links(linked, board)
+  proved require are_answers(known, board, segments) and are_links(linked, board)
   claim (result is none) == can_retire(replacement, board, name, segments)
   claim if board.switches.has(name) and board.switches[name].is_kept { result is some(:kept) }
 
   retired = board.switches.get(name) else return :not_replaceable
   if retired.is_kept { return :kept }
-  if not redundancy.fits(replacement, board, name, segments, rows) { return :not_replaceable }
+  if not redundancy.fits(replacement, board, name, segments, known) { return :not_replaceable }
   if not retired.exclude.is_empty() and replacement is not :always_off { return :excludes }
-  if not links.are_kept_by(replacement, board, name, segments, rows, linked) {
+  if not links.are_preserved_by(replacement, board, name, segments, known, linked) {
     return :would_cut_off_kept
   }
 
@@ -165,10 +166,10 @@ fn first_replacement(
   board: Board,
   name: Name,
   segments: [Segment],
-  rows: Answers,
+  known: Answers,
   linked: Set<Name>,
 ) -> Replacement? {
-  proved require board.switches.has(name) and has_rows(rows, board, segments)
+  proved require board.switches.has(name) and are_answers(known, board, segments)
   proved require are_links(linked, board)
   claim if result is some(replacement) { can_retire(replacement, board, name, segments) }
   claim every replacement: Replacement {
@@ -176,7 +177,7 @@ fn first_replacement(
   }
 
   for replacement in redundancy.candidates(board, name) {
-    if refusal_of(replacement, board, name, segments, rows, linked) is none { return replacement }
+    if refusal_of(replacement, board, name, segments, known, linked) is none { return replacement }
   }
 
   none
@@ -207,10 +208,10 @@ pub fn suggest(board: Board, segments: [Segment]) -> List<Suggestion> {
     board.switches.has(shown.name) and not board.switches[shown.name].is_kept
   }
 
-  (rows, linked) = (audience.answers(board, segments), links.find_all(board))
+  (known, linked) = (audience.answers(board, segments), links.find_all(board))
   var shown = List<Suggestion>()
   for name, _ in board.switches {
-    if first_replacement(board, name, segments, rows, linked) is some(replacement) {
+    if first_replacement(board, name, segments, known, linked) is some(replacement) {
       shown.push(Suggestion { name, replacement, edits: edits_for(board, name, replacement) })
     }
   }
@@ -254,7 +255,7 @@ pub proof fn editing_by_hand_changes_nothing(
     }
   } by {
     if not identical(switch, before.switches[name]) {
-      edit_keeps_answers(switch, before, name, shown.name, shown.replacement)
+      edit_preserves_answers(switch, before, name, shown.name, shown.replacement)
     }
   }
 
@@ -516,8 +517,8 @@ pub fn retire(
     }
   }
 
-  (rows, linked) = (audience.answers(board, segments), links.find_all(board))
-  if refusal_of(replacement, board, name, segments, rows, linked) is some(refusal) { fail refusal }
+  (known, linked) = (audience.answers(board, segments), links.find_all(board))
+  if refusal_of(replacement, board, name, segments, known, linked) is some(refusal) { fail refusal }
   require_expected(expected, board, name, replacement)
 
   after = without(board, name, replacement)

@@ -71,7 +71,7 @@ proof fn all_answers_stay(after: Board, before: Board, name: Name) {
   }
 }
 
-proof fn edit_keeps_answers(
+proof fn edit_preserves_answers(
   edited: Switch,
   board: Board,
   name: Name,
@@ -130,7 +130,7 @@ proof fn features_stay(
     }
   } by {
     if needs(before.switches, name, retired) {
-      edit_keeps_answers(now, before, name, retired, replacement)
+      edit_preserves_answers(now, before, name, retired, replacement)
     }
   }
 
@@ -250,7 +250,7 @@ proof fn is_still_met(
   if needs(before.switches, name, retired) {
     prove edit_for(was, retired, replacement) == edit_for(unedited, retired, replacement)
     prove follows(now, was, retired, edit_for(was, retired, replacement))
-    edit_keeps_answers(now, unretired, name, retired, replacement)
+    edit_preserves_answers(now, unretired, name, retired, replacement)
   } else {
     prove has_same_setup(now, was) and identical(now.requires, was.requires)
   }
