@@ -7,9 +7,9 @@ import server/verbs { Verbs }
 import ./access { Developer, Writer }
 import ./core/audience { is_on }
 import ./core/board { Board, Flaw, needs }
-import ./core/links
+import ./core/retirement/links
 import ./core/names { Name }
-import ./core/redundancy { Replacement, says_on }
+import ./core/retirement/replacements { Replacement, says_on }
 import ./core/retirement {
   Edits, Refusal, Suggestion, are_all_suggestions, has_only_shown_edits, is_among,
   kept_switches_survive, kill_switches_still_work,

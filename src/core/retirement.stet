@@ -4,9 +4,9 @@ part proofs/retirement
 import json { Json }
 import ./audience { Answers, covers, are_answers, is_on, is_unnamed, unnamed_users_are_alike }
 import ./board { Board, is_chain, is_circle, needs, prerequisites_come_first }
-import ./links { are_links, is_link, preserves_links, only_follows }
+import ./retirement/links { are_links, is_link, preserves_links, only_follows }
 import ./names { Group, Name, Plan, UserId }
-import ./redundancy { Replacement, is_candidate, replaces, says_on }
+import ./retirement/replacements { Replacement, is_candidate, replaces, says_on }
 import ./segments { Segment }
 import ./switch { State, Switch, Switches }
 
@@ -151,7 +151,7 @@ fn refusal_of(
 
   retired = board.switches.get(name) else return :not_replaceable
   if retired.is_kept { return :kept }
-  if not redundancy.fits(replacement, board, name, segments, known) { return :not_replaceable }
+  if not replacements.fits(replacement, board, name, segments, known) { return :not_replaceable }
   if not retired.exclude.is_empty() and replacement is not :always_off { return :excludes }
   if not links.are_preserved_by(replacement, board, name, segments, known, linked) {
     return :would_cut_off_kept
@@ -176,7 +176,7 @@ fn first_replacement(
     if can_retire(replacement, board, name, segments) { result is not none }
   }
 
-  for replacement in redundancy.candidates(board, name) {
+  for replacement in replacements.candidates(board, name) {
     if refusal_of(replacement, board, name, segments, known, linked) is none { return replacement }
   }
 

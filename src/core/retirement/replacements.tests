@@ -1,6 +1,6 @@
-import ./examples { board_of }
-import ./retirement
-import ./segments { Catalog }
+import ../examples { board_of }
+import ../retirement
+import ../segments { Catalog }
 
 const catalog = Catalog { plans: ["free", "pro"], groups: [1, 2] }
 

@@ -1,11 +1,11 @@
-// Finds the switches that no longer decide anything. Callers pass each named user's segment and all
-// of the catalog's, and not just today's users', so that it also holds for whoever signs up
+// What can stand in for a switch that decides nothing. Callers pass each named user's segment and
+// all of the catalog's, and not just today's users', so that it also holds for whoever signs up
 // tomorrow.
 import json { Json }
-import ./audience { Answers, are_answers, is_on }
-import ./board { Board }
-import ./names { Name }
-import ./segments { Segment }
+import ../audience { Answers, are_answers, is_on }
+import ../board { Board }
+import ../names { Name }
+import ../segments { Segment }
 
 pub data Prerequisite { switch: Name }
 

@@ -1,11 +1,11 @@
 // A switch may decide nothing today and still be how a kill switch reaches a feature. Such a
 // switch can only be replaced by something that stays right whatever the kept switches are set to.
-import ./audience { Answers, covers, are_answers, is_on }
-import ./board { Board }
-import ./names { Name }
-import ./redundancy { Replacement }
-import ./segments { Segment }
-import ./switch { State, Switch }
+import ../audience { Answers, covers, are_answers, is_on }
+import ../board { Board }
+import ../names { Name }
+import ./replacements { Replacement }
+import ../segments { Segment }
+import ../switch { State, Switch }
 
 // As a prerequisite, a switch is a link if it's kept, or has a link of its own.
 pub spec fn is_link(board: Board, name: Name) -> Bool {
