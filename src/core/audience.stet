@@ -247,24 +247,6 @@ fn turn_off_unless(edit told: [Bool], other: [Bool], wanted: Bool) {
   for at in 0..told.size { told[at] = told[at] and other[at] == wanted }
 }
 
-// Whoever gets the feature is covered, so this only has to look up the others.
-pub fn covers_all(board: Board, name: Name, segments: [Segment], known: Answers) -> Bool {
-  proved require board.switches.has(name) and are_answers(known, board, segments)
-  claim result == every segment in segments { covers(board.switches[name], segment) }
-
-  switch = board.switches[name]
-  for at, is_told in known[name] {
-    if is_told { continue }
-
-    segment = segments[at]
-    if segment.user is some(id) and switch.exclude.has(id) { return false }
-    if switch.plans.has(segment.plan) and switch.groups.has(segment.group) { continue }
-    if not (segment.user is some(id) and switch.include.has(id)) { return false }
-  }
-
-  true
-}
-
 // What a user in this segment is told.
 pub fn features(board: Board, segment: Segment) -> Map<Name, Bool> {
   claim every name: Name { result.has(name) == board.switches.has(name) }

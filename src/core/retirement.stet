@@ -7,6 +7,7 @@ import ./board { Board, is_chain, is_circle, needs, prerequisites_come_first }
 import ./retirement/links { are_links, is_link, preserves_links, only_follows }
 import ./names { Group, Name, Plan, UserId }
 import ./retirement/replacements { Replacement, is_candidate, replaces, says_on }
+import ./retirement/survey { Survey }
 import ./segments { Segment }
 import ./switch { State, Switch, Switches }
 
@@ -137,47 +138,35 @@ pub type Refusal =
   | would_empty_kept(List<Name>)
   | edits_differ(Edits)
 
-fn refusal_of(
-  replacement: Replacement,
-  board: Board,
-  name: Name,
-  segments: [Segment],
-  known: Answers,
-  linked: Set<Name>,
-) -> Refusal? {
-  proved require are_answers(known, board, segments) and are_links(linked, board)
-  claim (result is none) == can_retire(replacement, board, name, segments)
-  claim if board.switches.has(name) and board.switches[name].is_kept { result is some(:kept) }
-
-  retired = board.switches.get(name) else return :not_replaceable
-  if retired.is_kept { return :kept }
-  if not replacements.fits(replacement, board, name, segments, known) { return :not_replaceable }
-  if not retired.exclude.is_empty() and replacement is not :always_off { return :excludes }
-  if not links.are_preserved_by(replacement, board, name, segments, known, linked) {
-    return :would_cut_off_kept
+fn refusal_of(survey: Survey, name: Name, replacement: Replacement) -> Refusal? {
+  claim (result is none) == can_retire(replacement, survey.board, name, survey.segments)
+  claim if survey.board.switches.get(name) is some(switch) and switch.is_kept {
+    result is some(:kept)
   }
 
-  in_the_way = kept_in_the_way(board, name, replacement)
+  retired = survey.board.switches.get(name) else return :not_replaceable
+  if retired.is_kept { return :kept }
+  if not survey.gives_same_answers(replacement, name) { return :not_replaceable }
+  if not retired.exclude.is_empty() and replacement is not :always_off { return :excludes }
+  if not survey.preserves_links(replacement, name) { return :would_cut_off_kept }
+
+  in_the_way = kept_in_the_way(survey.board, name, replacement)
   if in_the_way.is_empty() { none } else { :would_empty_kept(in_the_way) }
 }
 
 // Returns a replacement that the switch can be retired with, and prefers a constant.
-fn first_replacement(
-  board: Board,
-  name: Name,
-  segments: [Segment],
-  known: Answers,
-  linked: Set<Name>,
-) -> Replacement? {
-  proved require board.switches.has(name) and are_answers(known, board, segments)
-  proved require are_links(linked, board)
-  claim if result is some(replacement) { can_retire(replacement, board, name, segments) }
-  claim every replacement: Replacement {
-    if can_retire(replacement, board, name, segments) { result is not none }
+fn first_replacement(survey: Survey, name: Name) -> Replacement? {
+  proved require survey.board.switches.has(name)
+  claim if result is some(replacement) {
+    can_retire(replacement, survey.board, name, survey.segments)
   }
 
-  for replacement in replacements.candidates(board, name) {
-    if refusal_of(replacement, board, name, segments, known, linked) is none { return replacement }
+  claim every replacement: Replacement {
+    if can_retire(replacement, survey.board, name, survey.segments) { result is not none }
+  }
+
+  for replacement in replacements.candidates(survey.board, name) {
+    if refusal_of(survey, name, replacement) is none { return replacement }
   }
 
   none
@@ -208,10 +197,10 @@ pub fn suggest(board: Board, segments: [Segment]) -> List<Suggestion> {
     board.switches.has(shown.name) and not board.switches[shown.name].is_kept
   }
 
-  (known, linked) = (audience.answers(board, segments), links.find_all(board))
+  survey = Survey(board, segments)
   var shown = List<Suggestion>()
   for name, _ in board.switches {
-    if first_replacement(board, name, segments, known, linked) is some(replacement) {
+    if first_replacement(survey, name) is some(replacement) {
       shown.push(Suggestion { name, replacement, edits: edits_for(board, name, replacement) })
     }
   }
@@ -517,8 +506,8 @@ pub fn retire(
     }
   }
 
-  (known, linked) = (audience.answers(board, segments), links.find_all(board))
-  if refusal_of(replacement, board, name, segments, known, linked) is some(refusal) { fail refusal }
+  survey = Survey(board, segments)
+  if refusal_of(survey, name, replacement) is some(refusal) { fail refusal }
   require_expected(expected, board, name, replacement)
 
   after = without(board, name, replacement)

@@ -1,6 +1,6 @@
 // A switch may decide nothing today and still be how a kill switch reaches a feature. Such a
 // switch can only be replaced by something that stays right whatever the kept switches are set to.
-import ../audience { Answers, covers, are_answers, is_on }
+import ../audience { covers, is_on }
 import ../board { Board }
 import ../names { Name }
 import ./replacements { Replacement }
@@ -67,38 +67,6 @@ pub spec fn preserves_links(
     :same_as(link) => only_follows(switch, link.switch, :on, board, segments)
     :opposite_of(link) => only_follows(switch, link.switch, :off, board, segments)
   }
-}
-
-pub fn are_preserved_by(
-  replacement: Replacement,
-  board: Board,
-  name: Name,
-  segments: [Segment],
-  known: Answers,
-  links: Set<Name>,
-) -> Bool {
-  proved require board.switches.has(name) and are_answers(known, board, segments)
-  proved require are_links(links, board)
-  claim result == preserves_links(replacement, board.switches[name], board, segments)
-
-  switch = board.switches[name]
-  if not switch.requires.any((required, _) => links.has(required)) { return true }
-
-  (link, state) = match replacement {
-    :always_on => return false
-    :always_off => {
-      return switch.include.is_empty() and (switch.plans.is_empty() or switch.groups.is_empty())
-    }
-    :same_as(other) => (other.switch, State.on)
-    :opposite_of(other) => (other.switch, State.off)
-  }
-
-  if switch.requires.get(link) != some(state) { return false }
-  for other, wanted in switch.requires {
-    if other != link and (links.has(other) or known[other].has(not wanted.is_on)) { return false }
-  }
-
-  audience.covers_all(board, name, segments, known)
 }
 
 // Returns the kept switches that this one requires, directly or through others, in order.

@@ -2,7 +2,7 @@
 // all of the catalog's, and not just today's users', so that it also holds for whoever signs up
 // tomorrow.
 import json { Json }
-import ../audience { Answers, are_answers, is_on }
+import ../audience { is_on }
 import ../board { Board }
 import ../names { Name }
 import ../segments { Segment }
@@ -65,35 +65,4 @@ pub fn candidates(board: Board, name: Name) -> List<Replacement> {
   }
 
   found
-}
-
-pub fn fits(
-  replacement: Replacement,
-  board: Board,
-  name: Name,
-  segments: [Segment],
-  known: Answers,
-) -> Bool {
-  proved require board.switches.has(name) and are_answers(known, board, segments)
-  claim result == replaces(replacement, board, name, segments)
-
-  if segments.is_empty() { return false }
-  (told, requires) = (known[name], board.switches[name].requires)
-  match replacement {
-    :always_on => not told.has(false)
-    :always_off => not told.has(true)
-    :same_as(other) => requires.has(other.switch) and told == known[other.switch]
-    :opposite_of(other) => requires.has(other.switch) and are_opposite(told, known[other.switch])
-  }
-}
-
-fn are_opposite(first: [Bool], second: [Bool]) -> Bool {
-  require first.size == second.size
-  claim result == every at in 0..first.size { first[at] != second[at] }
-
-  for at, is_told in first {
-    if is_told == second[at] { return false }
-  }
-
-  true
 }
