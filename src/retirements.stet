@@ -7,13 +7,16 @@ import server/verbs { Verbs }
 import ./access { Developer, Writer }
 import ./core/audience { is_on }
 import ./core/board { Board, Flaw, needs }
-import ./core/retirement/links
 import ./core/names { Name }
-import ./core/retirement/replacements { Replacement, says_on }
-import ./core/retirement {
-  Edits, Refusal, Suggestion, are_all_suggestions, has_only_shown_edits, is_among,
-  kept_switches_survive, kill_switches_still_work,
+import ./core/retirement
+import ./core/retirement/edits { Edits }
+import ./core/retirement/eligibility { Refusal }
+import ./core/retirement/links
+import ./core/retirement/promises {
+  has_only_shown_edits, is_among, kept_switches_survive, kill_switches_still_work,
 }
+import ./core/retirement/replacements { Replacement, says_on }
+import ./core/retirement/suggestions { Suggestion, are_all_suggestions }
 import ./core/segments { Segment }
 import ./refusals { listing }
 import ./stored_board
@@ -51,7 +54,7 @@ fn list_suggestions(_: Developer, edit tx: Tx, request: http.Request) -> Suggest
 fn suggest(request: http.Request, board: Board, segments: [Segment]) -> List<Suggestion> {
   claim if succeeds { are_all_suggestions(result, board, segments) }
 
-  request.compute(() => retirement.suggest(board, segments))
+  request.compute(() => suggestions.suggest(board, segments))
 }
 
 // A suggestion can go stale, so the caller says what their app now uses in the switch's place, and

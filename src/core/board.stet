@@ -172,6 +172,14 @@ pub proof fn prerequisites_come_first(board: Board, name: Name, required: Name) 
   claim board.switches.has(required) and board.rank(required) < board.rank(name)
 }
 
+pub proof fn all_prerequisites_come_first(board: Board) {
+  claim every name, switch in board.switches {
+    every required, _ in switch.requires {
+      board.switches.has(required) and board.rank(required) < board.rank(name)
+    }
+  }
+}
+
 // So switches that have a circle are never accepted.
 pub proof fn has_no_circle(board: Board, names: [Name]) {
   claim not is_circle(board.switches, names)

@@ -1,6 +1,8 @@
 import ./audience
 import ./examples { board_of }
 import ./names { Plan }
+import ./retirement/edits { Edit }
+import ./retirement/suggestions { suggest }
 import ./segments { Catalog }
 import ./switch { Cover }
 

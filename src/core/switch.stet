@@ -39,6 +39,15 @@ pub data Switch {
 
 pub fn Switch.named_users(self) -> Set<UserId> { @include.union(@exclude) }
 
+// At most its prerequisites differ.
+pub spec fn has_same_setup(after: Switch, before: Switch) -> Bool {
+  after.plans == before.plans
+    and after.groups == before.groups
+    and after.include == before.include
+    and after.exclude == before.exclude
+    and after.is_kept == before.is_kept
+}
+
 pub type Switches = Map<Name, Switch>
 
 pub State is Json

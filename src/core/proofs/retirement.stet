@@ -14,38 +14,6 @@ spec fn agrees(switches: Switches, board: Board, segment: Segment) -> Bool {
   }
 }
 
-spec fn only_needs_earlier(switch: Switch, board: Board, name: Name, retired: Name) -> Bool {
-  every required, _ in switch.requires {
-    required != retired and board.switches.has(required) and board.rank(required) < board.rank(name)
-  }
-}
-
-proof fn all_prerequisites_come_first(board: Board) {
-  claim every name, switch in board.switches {
-    every required, _ in switch.requires {
-      board.switches.has(required) and board.rank(required) < board.rank(name)
-    }
-  }
-}
-
-// Along a chain of the rewritten switches, the old board's ranks still fall.
-proof fn chain_descends(switches: Switches, board: Board, retired: Name, names: [Name], at: Int) {
-  require every name, switch in switches { only_needs_earlier(switch, board, name, retired) }
-  require is_chain(switches, names) and 1 <= at < names.size
-  claim board.rank(names[at]) < board.rank(names[0])
-
-  if at > 1 { chain_descends(switches, board, retired, names, at - 1) }
-}
-
-proof fn no_circle_is_made(switches: Switches, board: Board, retired: Name) {
-  require every name, switch in switches { only_needs_earlier(switch, board, name, retired) }
-  claim every names: List<Name> { not is_circle(switches, names) } by {
-    if is_circle(switches, names) {
-      chain_descends(switches, board, retired, names, names.size - 1)
-    }
-  }
-}
-
 // If the old answers satisfy every rewritten switch, they're also the new answers.
 proof fn answer_stays(after: Board, before: Board, name: Name, segment: Segment) {
   require after.switches.has(name) and agrees(after.switches, before, segment)

@@ -3,9 +3,9 @@
 import ../audience { covers, is_on }
 import ../board { Board }
 import ../names { Name }
-import ./replacements { Replacement }
 import ../segments { Segment }
 import ../switch { State, Switch }
+import ./replacements { Replacement }
 
 // As a prerequisite, a switch is a link if it's kept, or has a link of its own.
 pub spec fn is_link(board: Board, name: Name) -> Bool {

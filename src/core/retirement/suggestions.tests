@@ -1,11 +1,10 @@
 import ../examples { board_of }
-import ../retirement
 import ../segments { Catalog }
 
 const catalog = Catalog { plans: ["free", "pro"], groups: [1, 2] }
 
 fn suggested(switches: Str, within_catalog: Catalog = catalog) -> Text {
-  shown = retirement.suggest(board_of(switches), within_catalog.segments())
+  shown = suggest(board_of(switches), within_catalog.segments())
   json.encode(Map.of(shown, each => (each.name, each.replacement)))
 }
 
