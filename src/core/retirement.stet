@@ -99,32 +99,9 @@ pub proof fn editing_by_hand_changes_nothing(
         or (shown.edits.has(name) and follows(switch, was, shown.name, shown.edits[name])))
   }
 
-  claim every name, _ in after.switches {
-    every user: Segment {
-      if is_among(user, segments, before) { is_on(after, name, user) == is_on(before, name, user) }
-    }
-  }
+  claim has_same_features(after, before, before, segments)
 
-  fits_every_user(shown.replacement, before, shown.name, segments)
-  prove every name, switch in after.switches {
-    every user: Segment {
-      if is_among(user, segments, before) {
-        is_met(switch, before, user) == is_on(before, name, user)
-      }
-    }
-  } by {
-    if not identical(switch, before.switches[name]) {
-      edit_preserves_answers(switch, before, name, shown.name, shown.replacement)
-    }
-  }
-
-  prove every name, _ in after.switches {
-    every user: Segment {
-      if is_among(user, segments, before) { is_on(after, name, user) == is_on(before, name, user) }
-    }
-  } by {
-    all_answers_stay(after, before, name)
-  }
+  features_stay(after, before, shown.name, shown.replacement, segments)
 }
 
 // Nor does a suggestion tell them to change a kept switch's plans, groups or named users.

@@ -80,6 +80,7 @@ proof fn fits_every_user(replacement: Replacement, board: Board, name: Name, seg
   }
 }
 
+// It doesn't matter how many of the edits have been made, or whether the retired switch has gone.
 proof fn features_stay(
   after: Board,
   before: Board,
@@ -87,8 +88,14 @@ proof fn features_stay(
   replacement: Replacement,
   segments: [Segment],
 ) {
-  require is_without(after, before, retired, replacement)
   require replaces(replacement, before, retired, segments)
+  require every name, now in after.switches {
+    before.switches.get(name) is some(was)
+      and (identical(now, was)
+        or (was.requires.has(retired)
+          and follows(now, was, retired, edit_for(was, retired, replacement))))
+  }
+
   claim has_same_features(after, before, before, segments)
 
   fits_every_user(replacement, before, retired, segments)
@@ -97,7 +104,7 @@ proof fn features_stay(
       if is_among(user, segments, before) { is_met(now, before, user) == is_on(before, name, user) }
     }
   } by {
-    if needs(before.switches, name, retired) {
+    if not identical(now, before.switches[name]) {
       edit_preserves_answers(now, before, name, retired, replacement)
     }
   }
