@@ -12,9 +12,7 @@ import ./core/retirement
 import ./core/retirement/edits { Edits }
 import ./core/retirement/eligibility { Refusal }
 import ./core/retirement/links
-import ./core/retirement/promises {
-  has_only_shown_edits, is_among, kept_switches_survive, kill_switches_still_work,
-}
+import ./core/retirement/promises { is_safe_to_delete, is_safe_to_save }
 import ./core/retirement/replacements { Replacement, says_on }
 import ./core/retirement/suggestions { Suggestion, are_all_suggestions }
 import ./core/segments { Segment }
@@ -65,19 +63,17 @@ Retirement is Json { null_is_none = false }
 data Retired is Json { edited: List<ShownSwitch> }
 
 fn retire(writer: Writer, edit tx: Tx, name: Name, wanted: Retirement) -> Retired {
-  // It only deletes the switch that was named, and only if the replacement is right for the whole
-  // catalog and each named user.
+  // It only deletes the switch that was named, and only if that's safe for the whole catalog and
+  // each named user.
   claim before stored_board.delete(_, _, deleted) {
     deleted == name and any stored_board.load returned board {
       any users.all_segments(_, named) returned all {
-        named == board.named_users() and every segment in all {
-          says_on(wanted.replacement, board, segment) == is_on(board, name, segment)
-        }
+        named == board.named_users() and is_safe_to_delete(board, name, wanted.replacement, all)
       }
     }
   }
 
-  // Each switch that required it is saved first, from a board on which no feature has changed.
+  // Each switch that required it is saved first.
   claim before stored_board.delete(_, _, _) {
     any stored_board.load returned board {
       every dependent: Name {
@@ -86,47 +82,11 @@ fn retire(writer: Writer, edit tx: Tx, name: Name, wanted: Retirement) -> Retire
     }
   }
 
+  // They're saved from a board that meets all of a retirement's promises.
   claim before stored_board.save(_, _, saved, _) {
     any stored_board.load returned board {
       any users.all_segments(_, named) returned all {
-        named == board.named_users() and every other, _ in saved.switches {
-          other != name and every user: Segment {
-            if is_among(user, all, board) { is_on(saved, other, user) == is_on(board, other, user) }
-          }
-        }
-      }
-    }
-  }
-
-  // It never deletes a kept switch, or saves one with another setup.
-  claim before stored_board.delete(_, _, deleted) {
-    any stored_board.load returned board {
-      board.switches.get(deleted) is some(switch) and not switch.is_kept
-    }
-  }
-
-  claim before stored_board.save(_, _, saved, _) {
-    any stored_board.load returned board { kept_switches_survive(saved, board) }
-  }
-
-  // Nor does it delete one that excludes anyone, unless that's replaced by `always_off`.
-  claim before stored_board.delete(_, _, deleted) {
-    any stored_board.load returned board {
-      board.switches.get(deleted) is some(switch)
-        and (switch.exclude.is_empty() or wanted.replacement is :always_off)
-    }
-  }
-
-  // It saves no edit that the request doesn't allow.
-  claim before stored_board.save(_, _, saved, _) {
-    any stored_board.load returned board { has_only_shown_edits(saved, board, name, wanted.edits) }
-  }
-
-  // On the board that it saves from, each kept switch would still do all that it did.
-  claim before stored_board.save(_, _, saved, _) {
-    any stored_board.load returned board {
-      any users.all_segments(_, named) returned all {
-        named == board.named_users() and kill_switches_still_work(saved, board, all)
+        named == board.named_users() and is_safe_to_save(saved, board, name, wanted.edits, all)
       }
     }
   }

@@ -11,8 +11,8 @@ import ./retirement/eligibility {
 }
 import ./retirement/links { is_link, only_follows }
 import ./retirement/promises {
-  has_kept_setups, has_only_shown_edits, has_same_features, is_among, keeps_exclusions,
-  kept_switches_survive, kill_switches_still_work,
+  has_kept_setups, has_same_features, is_among, is_safe_to_delete, is_safe_to_save,
+  kill_switches_still_work,
 }
 import ./retirement/replacements { Replacement, is_candidate, replaces, says_on }
 import ./retirement/rewriting { is_rewrite, is_without, without }
@@ -34,48 +34,13 @@ pub fn retire(
       and is_expected(expected, board, name, replacement))
   claim succeeds or fails Refusal
   claim if board.switches.has(name) and board.switches[name].is_kept { fails Refusal.kept }
-  claim if succeeds { kept_switches_survive(result, board) }
-  claim if succeeds { kill_switches_still_work(result, board, segments) }
-  claim if succeeds { has_only_shown_edits(result, board, name, expected) }
-  claim if succeeds { keeps_exclusions(replacement, board, name) }
-  claim if succeeds {
-    board.switches[name].exclude.is_empty() or replacement is :always_off
-  }
 
-  // Just that switch goes, and no remaining feature changes for anyone.
-  claim if succeeds {
-    every other: Name {
-      result.switches.has(other) == (board.switches.has(other) and other != name)
-    }
-  }
+  // It makes the edits that a suggestion shows and nothing else, and that does no harm.
+  claim if succeeds { is_without(result, board, name, replacement) }
+  claim if succeeds { is_safe_to_delete(board, name, replacement, segments) }
+  claim if succeeds { is_safe_to_save(result, board, name, expected, segments) }
 
-  claim if succeeds {
-    every other, _ in result.switches {
-      every user: Segment {
-        if is_among(user, segments, board) {
-          is_on(result, other, user) == is_on(board, other, user)
-        }
-      }
-    }
-  }
-
-  // Only its dependents are edited, so only they have to be saved.
-  claim if succeeds {
-    every other, switch in result.switches {
-      needs(board.switches, other, name) or identical(switch, board.switches[other])
-    }
-  }
-
-  // They're edited just as the suggestion shows.
-  claim if succeeds {
-    every other, shown in edits_for(board, name, replacement) {
-      result.switches.has(other)
-        and follows(result.switches[other], board.switches[other], name, shown)
-    }
-  }
-
-  survey = Survey(board, segments)
-  if refusal_of(survey, name, replacement) is some(refusal) { fail refusal }
+  if refusal_of(Survey(board, segments), name, replacement) is some(refusal) { fail refusal }
   require_expected(expected, board, name, replacement)
 
   after = without(board, name, replacement)

@@ -7,12 +7,46 @@ import ../switch { Switches, has_same_setup }
 import ./edits { Edits, follows }
 import ./replacements { Replacement, says_on }
 
+// The replacement gives everyone the same answer, the switch isn't kept, and if it excludes anyone,
+// they're still told that it's off wherever they're moved.
+pub spec fn is_safe_to_delete(
+  board: Board,
+  name: Name,
+  replacement: Replacement,
+  segments: [Segment],
+) -> Bool {
+  board.switches.get(name) is some(switch)
+    and not switch.is_kept
+    and (switch.exclude.is_empty() or replacement is :always_off)
+    and every segment in segments {
+      says_on(replacement, board, segment) == is_on(board, name, segment)
+    }
+}
+
+// The retired switch has gone, no other feature has changed, each kept switch is as it was and does
+// all that it did, and the request allows every edit.
+pub spec fn is_safe_to_save(
+  after: Board,
+  before: Board,
+  retired: Name,
+  expected: Edits?,
+  segments: [Segment],
+) -> Bool {
+  not after.switches.has(retired)
+    and has_same_features(after, before, before, segments)
+    and kept_switches_survive(after, before)
+    and kill_switches_still_work(after, before, segments)
+    and has_only_shown_edits(after, before, retired, expected)
+}
+
 // The segments have this user's own, or else no switch names them and it has their plan and
 // group's.
 pub spec fn is_among(user: Segment, segments: [Segment], board: Board) -> Bool {
   segments.has(user) or (is_unnamed(board, user) and segments.has(user.unnamed()))
 }
 
+// Each of the first board's features is the same on the second, for everyone. `board` says who is
+// named.
 pub spec fn has_same_features(
   first: Board,
   second: Board,
@@ -26,7 +60,7 @@ pub spec fn has_same_features(
   }
 }
 
-pub spec fn kept_switches_survive(after: Board, before: Board) -> Bool {
+spec fn kept_switches_survive(after: Board, before: Board) -> Bool {
   every name, was in before.switches {
     if was.is_kept {
       after.switches.get(name) is some(now) and has_same_setup(now, was)
@@ -58,22 +92,8 @@ pub spec fn kill_switches_still_work(after: Board, before: Board, segments: [Seg
   }
 }
 
-// Whoever the switch excludes is told by the replacement that it's off, wherever they're moved.
-pub spec fn keeps_exclusions(replacement: Replacement, board: Board, name: Name) -> Bool {
-  every user: Segment {
-    if user.user is some(id) and board.switches[name].exclude.has(id) {
-      not says_on(replacement, board, user)
-    }
-  }
-}
-
 // No switch is emptied unless the request shows that, and if it gives edits, just those are made.
-pub spec fn has_only_shown_edits(
-  after: Board,
-  before: Board,
-  retired: Name,
-  expected: Edits?,
-) -> Bool {
+spec fn has_only_shown_edits(after: Board, before: Board, retired: Name, expected: Edits?) -> Bool {
   if expected is some(edits) {
     every name, _ in edits { after.switches.has(name) } and every name, now in after.switches {
       before.switches.get(name) is some(was)

@@ -15,6 +15,7 @@ pub spec fn is_rewrite(now: Switch, was: Switch, retired: Name, replacement: Rep
     and (shown is :cover_no_plans or has_same_setup(now, was))
 }
 
+// Just the retired switch has gone, and the rest are rewritten.
 pub spec fn is_without(
   after: Board,
   before: Board,
