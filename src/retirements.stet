@@ -62,6 +62,8 @@ Retirement is Json { null_is_none = false }
 
 data Retired is Json { edited: List<ShownSwitch> }
 
+// A `change` isn't allowed to call `request.compute`, and the board has to be judged in the same
+// transaction that saves it. So this holds its core while it works, under the limit in main.stet.
 fn retire(writer: Writer, edit tx: Tx, name: Name, wanted: Retirement) -> Retired {
   // It only deletes the switch that was named, and only if that's safe for the whole catalog and
   // each named user.
