@@ -10,7 +10,7 @@ import ./core/comparison {
   Change, Comparison, Impact, are_affected, are_impacts, turns_on, users_gaining,
 }
 import ./core/names { Group, Name, Plan, UserId }
-import ./core/segments { Headcount, Segment }
+import ./core/segments { Headcount }
 import ./core/switch { WrittenSwitch }
 import ./stored_board
 import ./switches

@@ -1,5 +1,5 @@
 import keys
-import server/scenarios { Reply }
+import server/scenarios
 import ./testing/scene {
   app, check_audience, developer, place_user, pro, set_switch, switch_json, try_preview, try_switch,
   with_five_users, with_shop, with_three_users,

@@ -5,7 +5,6 @@ import server/db { Tx }
 import server/http
 import server/verbs { Verbs }
 import ./access { Developer, Writer }
-import ./core/audience { is_on }
 import ./core/board { Board, Flaw, needs }
 import ./core/names { Name }
 import ./core/retirement
@@ -13,7 +12,7 @@ import ./core/retirement/edits { Edits }
 import ./core/retirement/eligibility { Refusal }
 import ./core/retirement/links
 import ./core/retirement/promises { is_safe_to_delete, is_safe_to_save }
-import ./core/retirement/replacements { Replacement, says_on }
+import ./core/retirement/replacements { Replacement }
 import ./core/retirement/suggestions { Suggestion, are_all_suggestions }
 import ./core/segments { Segment }
 import ./refusals { listing }

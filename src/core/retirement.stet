@@ -5,7 +5,7 @@ part proofs/retirement
 import ./audience { covers, is_on, is_unnamed, unnamed_users_are_alike }
 import ./board { Board, all_prerequisites_come_first, needs, prerequisites_come_first }
 import ./names { Group, Name, Plan }
-import ./retirement/edits { Edits, edit_for, edits_for, follows }
+import ./retirement/edits { Edits, edit_for, follows }
 import ./retirement/eligibility {
   Refusal, can_retire, is_expected, is_in_the_way, refusal_of, require_expected,
 }

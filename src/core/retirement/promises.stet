@@ -23,8 +23,8 @@ pub spec fn is_safe_to_delete(
     }
 }
 
-// The retired switch has gone, no other feature has changed, each kept switch is as it was and does
-// all that it did, and the request allows every edit.
+// The retired switch has gone, no other feature has changed, each kept switch has its setup and
+// does all that it did, and the request allows every edit.
 pub spec fn is_safe_to_save(
   after: Board,
   before: Board,
